@@ -1,0 +1,167 @@
+// Draws the unrolled rim. One lap fills the frame's width, and the gauge is in the middle.
+//
+// Traces are drawn in braille characters, each of which is two dots wide and four tall.
+import extra/tui { Color, Frame, Style }
+import ./wheel { Side, Spoke, all_spokes, side_of, spoke_count }
+
+pub const good_color: Color = :green
+pub const bad_color: Color = :red
+pub const gauge_style = Style { color: :yellow, bold: true }
+
+pub table side_color(side: Side) -> Color {
+  :left  => :cyan
+  :right => :magenta
+}
+
+// The rim is a line, and tensions are bars.
+pub type Shape = line | bars
+
+pub data Trace {
+  shape: Shape,
+  // One for each spoke, measured from `middle`.
+  readings: List<Int>,
+  // Where the middle of the allowed band is, measured from the middle of the frame.
+  middle: Int = 0,
+  tolerance: Int,
+} where readings.size == spoke_count and tolerance > 0
+
+// A range that has room for the whole trace and its band. It grows in steps, so that a turn usually
+// moves the trace and not the scale.
+pub fn Trace.range_needed(self) -> Int {
+  var furthest = max(2 * @tolerance, @middle.abs() + @tolerance)
+  for reading in @readings { furthest = max(furthest, (@middle + reading).abs()) }
+  furthest.round_up(@tolerance)
+}
+
+// The reading at any place on the rim. A straight line between spokes never overshoots them, so the
+// trace is red only if a spoke is out of tolerance.
+fn Trace.reading_at(self, place: F64) -> F64 {
+  before = whole(place.floor())
+  (from, to) =
+    (@readings[before.floor_mod(spoke_count)], @readings[(before + 1).floor_mod(spoke_count)])
+  F64(from) + F64(to - from) * (place - place.floor())
+}
+
+fn whole(number: F64) -> Int {
+  number.round().to_int() else panic("a place on screen is finite")
+}
+
+fn gauge_column(columns: Size) -> Int { columns / 2 }
+
+// `position` is the place on the rim that's at the gauge.
+fn spoke_column(spoke: Spoke, position: F64, columns: Size) -> Int {
+  from_gauge = (F64(spoke) - position) * F64(columns) / F64(spoke_count)
+  (gauge_column(columns) + whole(from_gauge)).floor_mod(columns)
+}
+
+// A cell has only one color, so things that differ are drawn as layers, and later ones cover it.
+type Layer { columns: Size, rows: Size, range: Int, cells: Map<(Int, Int), Cell> = Map() }
+type Cell { dots: u32 = 0, style: Style = Style {} }
+
+const first_braille: u32 = 0x2800
+const dot_bits: [[u32; 2]; 4] = [[0x01, 0x08], [0x02, 0x10], [0x04, 0x20], [0x40, 0x80]]
+
+// The last row of dots is left out, so that zero has a row of its own, with as many above as below.
+fn Layer.dot_row(self, value: F64) -> Int {
+  half = 2 * @rows - 1
+  half - whole(value * F64(half) / F64(@range))
+}
+
+// Sets a column of dots from one value to another. Red wins a cell that has two styles.
+fn Layer.stroke(edit self, x: Int, from: F64, to: F64, style: Style) {
+  for y in @dot_row(max(from, to))..=@dot_row(min(from, to)) {
+    edit cell = @cells.get_or_insert((x.floor_div(2), y.floor_div(4)), Cell {})
+    cell.dots |= dot_bits[y.floor_mod(4)][x.floor_mod(2)]
+    if cell.style.color != bad_color { cell.style = style }
+  }
+}
+
+fn Layer.dotted_line(edit self, value: Int, style: Style) {
+  for x in 0..2 * @columns by 2 { @stroke(x, F64(value), F64(value), style) }
+}
+
+fn reading_style(reading: F64, tolerance: Int, usual: Color) -> Style {
+  if reading.abs() > F64(tolerance) {
+    Style { color: bad_color, bold: true }
+  } else {
+    Style { color: usual }
+  }
+}
+
+fn Layer.line(edit self, shown: Trace, position: F64) {
+  spokes_per_dot = F64(spoke_count) / F64(2 * @columns)
+  for x in 0..2 * @columns {
+    place = position + F64(x - 2 * gauge_column(@columns)) * spokes_per_dot
+    (start, end) = (place - spokes_per_dot / 2.0, place + spokes_per_dot / 2.0)
+
+    // The worst reading may be at a spoke that's partway across this dot.
+    peak = shown.reading_at(place.round().clamp(start, end))
+    (first, last) = (shown.reading_at(start), shown.reading_at(end))
+    (low, high) = (min(peak, min(first, last)), max(peak, max(first, last)))
+    style = reading_style(max(high, -low), shown.tolerance, good_color)
+    @stroke(x, F64(shown.middle) + low, F64(shown.middle) + high, style)
+  }
+}
+
+fn Layer.bars(edit self, shown: Trace, position: F64) {
+  reach = @columns / spoke_count / 4
+  for spoke in all_spokes {
+    reading = shown.readings[spoke]
+    style = reading_style(F64(reading), shown.tolerance, side_color(side_of(spoke)))
+    column = spoke_column(spoke, position, @columns)
+    for x in 2 * (column - reach)..2 * (column + reach + 1) {
+      @stroke(x.floor_mod(2 * @columns), F64(shown.middle), F64(shown.middle + reading), style)
+    }
+  }
+}
+
+fn Layer.paint(self, edit frame: Frame) {
+  for (column, row), cell in @cells {
+    braille = Char.of(first_braille + cell.dots) else panic("eight dots make a braille character")
+    frame.put(column, row, "{braille}", cell.style)
+  }
+}
+
+// `range` is the value at the top of the frame, and its negative is at the bottom.
+pub fn draw_trace(edit frame: Frame, shown: Trace, range: Int, position: F64) {
+  if frame.columns == 0 or frame.rows == 0 { return }
+
+  var guides = Layer { columns: frame.columns, rows: frame.rows, range }
+  var readings = copy guides
+  guides.dotted_line(shown.middle + shown.tolerance, Style { dim: true })
+  guides.dotted_line(shown.middle - shown.tolerance, Style { dim: true })
+  guides.paint(edit frame)
+  for row in 0..frame.rows {
+    frame.put(gauge_column(frame.columns), row, "│", gauge_style)
+  }
+
+  match shown.shape {
+    :line => readings.line(shown, position)
+    :bars => readings.bars(shown, position)
+  }
+
+  readings.paint(edit frame)
+}
+
+// A spoke's side and number, such as L1 or R32.
+pub fn spoke_name(spoke: Spoke) -> Text {
+  side = if side_of(spoke) is :left { "L" } else { "R" }
+  "{side}{spoke + 1}"
+}
+
+// Names the left spokes on the frame's first row, and the right ones on its second.
+pub fn draw_spoke_names(edit frame: Frame, chosen: Spoke, position: F64) {
+  if frame.columns == 0 { return }
+
+  // A name needs four columns, so a narrow screen shows only some of each side's.
+  spacing = (2 * spoke_count).ceil_div(frame.columns)
+  for spoke in all_spokes {
+    if (spoke / 2 - chosen / 2) % spacing != 0 { continue }
+
+    style = Style { color: side_color(side_of(spoke)), reverse: spoke == chosen }
+    start = spoke_column(spoke, position, frame.columns) - 1
+    for index, char in spoke_name(spoke).char_list() {
+      frame.put((start + index).floor_mod(frame.columns), spoke % 2, "{char}", style)
+    }
+  }
+}
