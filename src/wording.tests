@@ -1,0 +1,17 @@
+test "a length that's just out of tolerance doesn't read as the tolerance" {
+  expect [0, 1, 300, 301, -301, 1200].map(length => millimeters(length))
+    == ["0.00 mm", "0.01 mm", "0.30 mm", "0.31 mm", "0.31 mm", "1.20 mm"]
+}
+
+test "nor does a tension" {
+  expect [799, 800, 1000, 1200, 1201].map(tension => percent(tension)) == [79, 80, 100, 120, 121]
+}
+
+test "the gauge gives each reading's direction, and the tension for that side of that hub" {
+  var wheel = Wheel { hub: :rear }
+  wheel.nipples[1] = 1
+  expect gauge_reading(wheel, 1)
+    == "wobble 0.08 mm right · hop 0.05 mm low · tension 107% (128 kgf)"
+  expect gauge_reading(Wheel { hub: :rear }, 0)
+    == "wobble 0.00 mm · hop 0.00 mm · tension 100% (80 kgf)"
+}
