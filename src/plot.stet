@@ -20,17 +20,28 @@ pub data Trace {
   shape: Shape,
   // One for each spoke, measured from `middle`.
   readings: List<Int>,
-  // Where the middle of the allowed band is, measured from the middle of the frame.
+  // Where the middle of the allowed band is, which is zero on a perfect wheel.
   middle: Int = 0,
   tolerance: Int,
 } where readings.size == spoke_count and tolerance > 0
 
-// A range that has room for the whole trace and its band. It grows in steps, so that a turn usually
-// moves the trace and not the scale.
-pub fn Trace.range_needed(self) -> Int {
-  var furthest = max(2 * @tolerance, @middle.abs() + @tolerance)
-  for reading in @readings { furthest = max(furthest, (@middle + reading).abs()) }
-  furthest.round_up(@tolerance)
+// The values at the bottom of the frame and at its top.
+pub data Range { low: Int, high: Int } where low < high
+
+pub fn Range.union(self, other: Range) -> Range {
+  Range { low: min(@low, other.low), high: max(@high, other.high) }
+}
+
+// A range that has room for the trace, for its band, and for a perfect wheel's. It grows in steps,
+// so that a turn usually moves the trace and not the scale.
+pub fn Trace.range_needed(self) -> Range {
+  step = @tolerance.ceil_div(2)
+  var low = min(-3 * step, @middle - @tolerance), high = max(3 * step, @middle + @tolerance)
+  for reading in @readings {
+    (low, high) = (min(low, @middle + reading), max(high, @middle + reading))
+  }
+
+  Range { low: low.floor_div(step) * step, high: high.ceil_div(step) * step }
 }
 
 // The reading at any place on the rim. A straight line between spokes never overshoots them, so the
@@ -55,16 +66,14 @@ fn spoke_column(spoke: Spoke, position: F64, columns: Size) -> Int {
 }
 
 // A cell has only one color, so things that differ are drawn as layers, and later ones cover it.
-type Layer { columns: Size, rows: Size, range: Int, cells: Map<(Int, Int), Cell> = Map() }
+type Layer { columns: Size, rows: Size, range: Range, cells: Map<(Int, Int), Cell> = Map() }
 type Cell { dots: u32 = 0, style: Style = Style {} }
 
 const first_braille: u32 = 0x2800
 const dot_bits: [[u32; 2]; 4] = [[0x01, 0x08], [0x02, 0x10], [0x04, 0x20], [0x40, 0x80]]
 
-// The last row of dots is left out, so that zero has a row of its own, with as many above as below.
 fn Layer.dot_row(self, value: F64) -> Int {
-  half = 2 * @rows - 1
-  half - whole(value * F64(half) / F64(@range))
+  whole((F64(@range.high) - value) / F64(@range.high - @range.low) * F64(4 * @rows - 1))
 }
 
 // Sets a column of dots from one value to another. Red wins a cell that has two styles.
@@ -122,8 +131,7 @@ fn Layer.paint(self, edit frame: Frame) {
   }
 }
 
-// `range` is the value at the top of the frame, and its negative is at the bottom.
-pub fn draw_trace(edit frame: Frame, shown: Trace, range: Int, position: F64) {
+pub fn draw_trace(edit frame: Frame, shown: Trace, range: Range, position: F64) {
   if frame.columns == 0 or frame.rows == 0 { return }
 
   var guides = Layer { columns: frame.columns, rows: frame.rows, range }

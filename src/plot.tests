@@ -15,8 +15,8 @@ fn has_red(frame: Frame) -> Bool {
 
 test "a bar rises from the middle, at its spoke's distance from the gauge" {
   expect drawn(one_bump(:bars, 2, 200), (32, 3)).text().lines() == [
-    "⠄⠄⠄⠄⠄⠄⠄⠄⠄⠄⠄⠄⠄⠄⠄⠄│⠄⣿⠄⠄⠄⠄⠄⠄⠄⠄⠄⠄⠄⠄⠄", "⠒⠒⠒⠒⠒⠒⠒⠒⠒⠒⠒⠒⠒⠒⠒⠒⠒⠒⠛⠒⠒⠒⠒⠒⠒⠒⠒⠒⠒⠒⠒⠒",
-    "⠁⠁⠁⠁⠁⠁⠁⠁⠁⠁⠁⠁⠁⠁⠁⠁│⠁⠁⠁⠁⠁⠁⠁⠁⠁⠁⠁⠁⠁⠁⠁",
+    "⡀⡀⡀⡀⡀⡀⡀⡀⡀⡀⡀⡀⡀⡀⡀⡀│⡀⣿⡀⡀⡀⡀⡀⡀⡀⡀⡀⡀⡀⡀⡀", "⠤⠤⠤⠤⠤⠤⠤⠤⠤⠤⠤⠤⠤⠤⠤⠤⠤⠤⠿⠤⠤⠤⠤⠤⠤⠤⠤⠤⠤⠤⠤⠤",
+    "⠂⠂⠂⠂⠂⠂⠂⠂⠂⠂⠂⠂⠂⠂⠂⠂│⠂⠂⠂⠂⠂⠂⠂⠂⠂⠂⠂⠂⠂⠂⠂",
   ]
 }
 
@@ -29,7 +29,7 @@ test "a trace is red exactly when a reading is out of tolerance" (spoke: Spoke, 
 }
 
 test "a line has no gap from one edge to the other" (spoke: Spoke, reading: i16) {
-  var layer = Layer { columns: 80, rows: 5, range: 40_000 }
+  var layer = Layer { columns: 80, rows: 5, range: Range { low: -40_000, high: 40_000 } }
   layer.line(one_bump(:line, spoke, reading), 3.25)
   for column in 0..80 {
     expect layer.cells.any((at, _) => at.0 == column and 0 <= at.1 < 5)
@@ -37,9 +37,10 @@ test "a line has no gap from one edge to the other" (spoke: Spoke, reading: i16)
 }
 
 test "the range has room for the trace, and for its band when that's off center" {
-  expect one_bump(:line, 0, 0).range_needed() == 200
-  expect one_bump(:line, 0, -401).range_needed() == 500
-  expect Trace { ..one_bump(:line, 0, 0), middle: -400 }.range_needed() == 500
+  expect one_bump(:line, 0, 0).range_needed() == Range { low: -150, high: 150 }
+  expect one_bump(:line, 0, -401).range_needed() == Range { low: -450, high: 150 }
+  expect Trace { ..one_bump(:line, 0, 0), middle: -400 }.range_needed()
+    == Range { low: -500, high: 150 }
 }
 
 test "80 columns name every spoke, with the chosen one at the gauge" {

@@ -45,7 +45,7 @@ fn heading(name: Str, axis: Str) {
 // The scale never zooms in past the lesson's first, or a trace would grow as the wheel improved.
 fn draw(app: App, trace_of: fn(Wheel) -> Trace, share: u16) {
   shown = trace_of(app.wheel)
-  range = max(shown.range_needed(), trace_of(app.lesson.starting_wheel()).range_needed())
+  range = shown.range_needed().union(trace_of(app.lesson.starting_wheel()).range_needed())
   ui.canvas(height: :weighted(share), (edit frame) => {
     plot.draw_trace(edit frame, shown, range, app.rotation.position())
   })
