@@ -2,9 +2,12 @@
 import extra/term_ui as ui
 import extra/tui { Run, Style }
 import ./app { App }
-import ./inspection { hop_tolerance, tension_tolerance, wobble_tolerance }
-import ./plot { Trace }
+import ./inspection {
+  Fault, has_fault, hop_tolerance, offset_tolerance, tension_tolerance, wobble_tolerance,
+}
+import ./plot { Trace, bad_color, good_color }
 import ./wheel { Wheel, all_spokes, perfect_tension }
+import ./wording { millimeters, percent }
 
 // This is where the rim really is, so an off-center rim and its band are drawn off center.
 fn wobble_trace(wheel: Wheel) -> Trace {
@@ -22,24 +25,59 @@ fn tension_trace(wheel: Wheel) -> Trace {
 }
 
 pub fn show(app: App) {
-  heading("Wobble", "↑left")
+  ui.row(() => {
+    wobble_heading(app.wheel)
+    centering_heading(app.wheel)
+  })
+
   draw(app, wobble_trace, share: 5)
-  heading("Hop", "↑high")
+  hop_heading(app.wheel)
   draw(app, hop_trace, share: 4)
-  heading("Tension", "↑tight")
+  tension_heading(app.wheel)
   draw(app, tension_trace, share: 4)
   ui.canvas(height: :fixed(2), (edit frame) => {
     plot.draw_spoke_names(edit frame, app.rotation.spoke, app.rotation.position())
   })
 }
 
-fn heading(name: Str, axis: Str) {
+fn wobble_heading(wheel: Wheel) {
+  status = check(wheel, [:wobble], wording.worst(at => wheel.wobble(at)))
+  heading("Wobble ↑left ", status, "max {millimeters(wobble_tolerance)}", width: :fill)
+}
+
+fn centering_heading(wheel: Wheel) {
+  status = check(wheel, [:off_center], wording.sideways(wheel.offset()))
+  heading("Center", status, "max {millimeters(offset_tolerance)}")
+}
+
+fn hop_heading(wheel: Wheel) {
+  status = check(wheel, [:hop], wording.worst(at => wheel.hop(at)))
+  heading("Hop ↑high    ", status, "max {millimeters(hop_tolerance)}")
+}
+
+fn tension_heading(wheel: Wheel) {
+  status = check(wheel, [:slack, :overtight], wording.tension_spread(wheel))
+  (low, high) = (perfect_tension - tension_tolerance, perfect_tension + tension_tolerance)
+  heading("Tension      ", status, "allowed {percent(low)}% to {percent(high)}%")
+}
+
+// A measurement, with a mark as well as a color for whether the wheel has any of these faults.
+fn check(wheel: Wheel, faults: [Fault], measurement: Str) -> Run {
+  if faults.any(fault => has_fault(wheel, fault)) {
+    Run { text: " ✗ {measurement}", style: Style { color: bad_color, bold: true } }
+  } else {
+    Run { text: " ✓ {measurement}", style: Style { color: good_color } }
+  }
+}
+
+fn heading(name: Str, status: Run, limit: Str, width: ui.Length = :auto) {
   runs: List<Run> = [
-    Run { text: "{name} ", style: Style { bold: true } },
-    Run { text: axis, style: Style { dim: true } },
+    Run { text: name, style: Style { bold: true } },
+    status,
+    Run { text: "  {limit}", style: Style { dim: true } },
   ]
 
-  ui.styled_text(runs, wraps: false)
+  ui.styled_text(runs, wraps: false, width: width)
 }
 
 // The scale never zooms in past the lesson's first, or a trace would grow as the wheel improved.

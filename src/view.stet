@@ -1,8 +1,10 @@
 // What the screen shows, and what each key does.
 import extra/term_ui as ui
-import extra/tui { Run, Style }
+import extra/tui { Color, Run, Style }
 import ./app { App }
-import ./plot { gauge_style, spoke_name }
+import ./inspection { passes }
+import ./plot { bad_color, gauge_style, good_color, spoke_name }
+import ./score
 import ./traces
 import ./wording
 
@@ -23,6 +25,7 @@ pub fn show(edit app: App) {
   title_bar(app)
   traces.show(app)
   gauge_line(app)
+  verdict(app)
   ui.column(height: :fixed(2), () => ui.text(wording.message(app)))
   key_line()
 
@@ -44,6 +47,7 @@ fn handle_keys(edit app: App) {
 fn title_bar(app: App) {
   ui.row(gap: 1, () => {
     ui.label(app.lesson.title, style: Style { bold: true }, width: :fill)
+    ui.label("Error {score.error(app.wheel).with_commas()} ")
     ui.label("Simplified model", style: Style { italic: true })
   })
 }
@@ -56,6 +60,19 @@ fn gauge_line(app: App) {
   ]
 
   ui.styled_text(runs, wraps: false)
+}
+
+fn verdict(app: App) {
+  (word, color): (Str, Color) = if passes(app.wheel) {
+    ("PASS", good_color)
+  } else {
+    ("FAIL", bad_color)
+  }
+
+  ui.styled_text([
+    Run { text: " {word} ", style: Style { color, bold: true, reverse: true } },
+    Run { text: " {wording.reasons(app.wheel)}", style: Style { color, bold: true } },
+  ])
 }
 
 fn key_line() {

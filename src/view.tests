@@ -73,6 +73,23 @@ test "turning a spoke back restores the whole screen" {
   expect stand.press("l".repeat(turns)) == before
 }
 
+test "each heading gives the worst reading, and says whether it passes" {
+  screen = Stand.new().press("")
+  expect screen.contains("✗ 0.80 mm at R10  max 0.30 mm") and screen.contains("✗ 0.40 mm at R10")
+  expect screen.contains("Center ✓ 0.20 mm left  max 0.50 mm")
+  expect screen.contains("✗ 47% to 107%  allowed 80% to 120%")
+}
+
+test "the verdict follows each turn" {
+  var stand = Stand.new()
+  expect stand.press("{right}]]]]").contains("FAIL  1 spoke dangerously slack, wobble, hop")
+  expect stand.press("tttt").contains("FAIL  1 spoke dangerously slack, wobble\n")
+  passed = stand.press("t")
+  expect passed.contains(" PASS ") and not passed.contains("FAIL") and not passed.contains("✗")
+  expect stand.press("ttt").contains("Error 0 ")
+  expect stand.press("tttt").contains("FAIL  1 spoke overtight, wobble\n")
+}
+
 test "a nipple at the end of its thread says so, and stays there" {
   var stand = Stand.new()
   expect stand.press("t".repeat(9)).contains("L1 won't go any tighter")

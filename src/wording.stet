@@ -1,7 +1,8 @@
 // Measurements and messages in words.
 import ./app { App }
+import ./inspection { Fault, faults, is_overtight, is_slack }
 import ./plot { spoke_name }
-import ./wheel { Microns, Permille, Spoke, Wheel, perfect_tension, side_of, target_kgf }
+import ./wheel { Microns, Permille, Spoke, Wheel, all_spokes, perfect_tension, side_of, target_kgf }
 
 // Numbers are rounded away from perfect, so one that's out of tolerance never looks as if it's in.
 pub fn millimeters(length: Microns) -> Text {
@@ -27,6 +28,43 @@ pub fn gauge_reading(wheel: Wheel, spoke: Spoke) -> Text {
   kgf = (share * target_kgf(wheel.hub, side_of(spoke)) + 50) / 100
   "wobble {sideways(wheel.wobble(spoke))} · hop {radial(wheel.hop(spoke))} · "
     + "tension {share}% ({kgf} kgf)"
+}
+
+// Names the spoke where a measurement is largest, unless it's zero all the way around.
+pub fn worst(measure: fn(Spoke) -> Microns) -> Text {
+  spoke = all_spokes.max_by(at => measure(at).abs()) else panic("a wheel has spokes")
+  if measure(spoke) == 0 { return millimeters(0) }
+  "{millimeters(measure(spoke))} at {spoke_name(spoke)}"
+}
+
+pub fn tension_spread(wheel: Wheel) -> Text {
+  percents = all_spokes.map(spoke => percent(wheel.tension(spoke)))
+  (some(low), some(high)) = (percents.min(), percents.max()) else panic("a wheel has spokes")
+  if low == high { "{low}%" } else { "{low}% to {high}%" }
+}
+
+// Why a wheel passes or fails. All five reasons together fit on a line of 80 columns.
+pub fn reasons(wheel: Wheel) -> Text {
+  found = faults(wheel)
+  if found.is_empty() { return "straight, round, centered and safely tight" }
+
+  listed = found.map(fault => reason(wheel, fault)).join(", ")
+  is_rim_true = found.all(fault => fault is :slack | :overtight)
+  if is_rim_true { "{listed}, though the rim is true" } else { listed }
+}
+
+fn reason(wheel: Wheel, fault: Fault) -> Text {
+  match fault {
+    :slack => "{spokes_where(spoke => is_slack(wheel, spoke))} dangerously slack"
+    :overtight => "{spokes_where(spoke => is_overtight(wheel, spoke))} overtight"
+    :wobble => "wobble"
+    :hop => "hop"
+    :off_center => "off center"
+  }
+}
+
+fn spokes_where(is_counted: fn(Spoke) -> Bool) -> Text {
+  all_spokes.count(spoke => is_counted(spoke)).with_noun("spoke")
 }
 
 pub fn message(app: App) -> Text {

@@ -15,3 +15,20 @@ test "the gauge gives each reading's direction, and the tension for that side of
   expect gauge_reading(Wheel { hub: :rear }, 0)
     == "wobble 0.00 mm · hop 0.00 mm · tension 100% (80 kgf)"
 }
+
+test "a straight rim on slack spokes fails, with the reason given" {
+  expect reasons(Wheel { hub: :front, nipples: [-5; 32] })
+    == "32 spokes dangerously slack, though the rim is true"
+}
+
+test "the words give each of a wheel's faults, and no other" (wheel: Wheel) {
+  words = reasons(wheel)
+  slack = all_spokes.count(spoke => wheel.tension(spoke) < 800)
+  expect words.starts_with("{slack} spoke") or slack == 0
+  expect words.contains("dangerously slack") == (slack > 0)
+  expect words.contains("overtight") == all_spokes.any(spoke => wheel.tension(spoke) > 1200)
+  expect words.contains("wobble") == all_spokes.any(at => wheel.wobble(at).abs() > 300)
+  expect words.contains("hop") == all_spokes.any(at => wheel.hop(at).abs() > 300)
+  expect words.contains("off center") == (wheel.offset().abs() > 500)
+  expect " FAIL  {words}".size <= 80
+}
