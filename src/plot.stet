@@ -131,6 +131,15 @@ fn Layer.paint(self, edit frame: Frame) {
   }
 }
 
+// Shows where the rim should be, when it's so far off center that its band no longer does.
+fn mark_hub(edit frame: Frame, range: Range) {
+  style = Style { color: :blue, bold: true }
+  var hub = Layer { columns: frame.columns, rows: frame.rows, range }
+  hub.dotted_line(0, style)
+  hub.paint(edit frame)
+  frame.put(0, hub.dot_row(0.0) / 4, "hub's middle ", style)
+}
+
 pub fn draw_trace(edit frame: Frame, shown: Trace, range: Range, position: F64) {
   if frame.columns == 0 or frame.rows == 0 { return }
 
@@ -139,6 +148,7 @@ pub fn draw_trace(edit frame: Frame, shown: Trace, range: Range, position: F64) 
   guides.dotted_line(shown.middle + shown.tolerance, Style { dim: true })
   guides.dotted_line(shown.middle - shown.tolerance, Style { dim: true })
   guides.paint(edit frame)
+  if shown.middle.abs() > shown.tolerance { mark_hub(edit frame, range) }
   for row in 0..frame.rows {
     frame.put(gauge_column(frame.columns), row, "│", gauge_style)
   }

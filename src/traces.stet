@@ -26,14 +26,14 @@ fn tension_trace(wheel: Wheel) -> Trace {
 
 pub fn show(app: App) {
   ui.row(() => {
-    wobble_heading(app.wheel)
-    centering_heading(app.wheel)
+    wobble_heading(app.wheel())
+    centering_heading(app.wheel())
   })
 
   draw(app, wobble_trace, share: 5)
-  hop_heading(app.wheel)
+  hop_heading(app.wheel())
   draw(app, hop_trace, share: 4)
-  tension_heading(app.wheel)
+  tension_heading(app.wheel())
   draw(app, tension_trace, share: 4)
   ui.canvas(height: :fixed(2), (edit frame) => {
     plot.draw_spoke_names(edit frame, app.rotation.spoke, app.rotation.position())
@@ -82,7 +82,7 @@ fn heading(name: Str, status: Run, limit: Str, width: ui.Length = :auto) {
 
 // The scale never zooms in past the lesson's first, or a trace would grow as the wheel improved.
 fn draw(app: App, trace_of: fn(Wheel) -> Trace, share: u16) {
-  shown = trace_of(app.wheel)
+  shown = trace_of(app.wheel())
   range = shown.range_needed().union(trace_of(app.lesson.starting_wheel()).range_needed())
   ui.canvas(height: :weighted(share), (edit frame) => {
     plot.draw_trace(edit frame, shown, range, app.rotation.position())

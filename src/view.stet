@@ -3,6 +3,7 @@ import extra/term_ui as ui
 import extra/tui { Color, Run, Style }
 import ./app { App }
 import ./inspection { passes }
+import ./lessons { Lesson }
 import ./plot { bad_color, gauge_style, good_color, spoke_name }
 import ./score
 import ./traces
@@ -16,6 +17,7 @@ const key_hints = [
   ("←→", "spoke"),
   ("t", "tighten"),
   ("l", "loosen"),
+  ("n", "next"),
   ("q", "quit"),
 ]
 
@@ -41,13 +43,34 @@ fn handle_keys(edit app: App) {
   if ui.is_pressed(:char(']')) { app.rotation.move_by(2) }
   if ui.is_pressed(:char('t')) or ui.is_pressed(:up) { app.turn(:tighten) }
   if ui.is_pressed(:char('l')) or ui.is_pressed(:down) { app.turn(:loosen) }
+  if app.lesson.next() is some(next) and ui.is_pressed(:char('n')) { app.open(next) }
+  if app.lesson.previous() is some(previous) and ui.is_pressed(:char('p')) { app.open(previous) }
+  for lesson in Lesson.all {
+    if ui.is_pressed(:char(digit_for(lesson))) { app.open(lesson) }
+  }
+
+  // This throws work away, and r is next to t, so it takes a capital.
+  if ui.is_pressed(:char('R')) { app.restart_lesson() }
   if ui.is_pressed(:char('q')) { ui.quit() }
+}
+
+fn digit_for(lesson: Lesson) -> Char { Char(u8('1') + u8(Int(lesson))) }
+
+// A lesson's number turns into a check mark while its wheel passes.
+fn lesson_tab(app: App, lesson: Lesson) -> Run {
+  is_open = lesson == app.lesson
+  if passes(app.wheel_for(lesson)) {
+    Run { text: " ✓ ", style: Style { color: good_color, reverse: is_open } }
+  } else {
+    Run { text: " {digit_for(lesson)} ", style: Style { dim: not is_open, reverse: is_open } }
+  }
 }
 
 fn title_bar(app: App) {
   ui.row(gap: 1, () => {
+    ui.styled_text(Lesson.all.map(lesson => lesson_tab(app, lesson)), wraps: false)
     ui.label(app.lesson.title, style: Style { bold: true }, width: :fill)
-    ui.label("Error {score.error(app.wheel).with_commas()} ")
+    ui.label("Error {score.error(app.wheel()).with_commas()} ")
     ui.label("Simplified model", style: Style { italic: true })
   })
 }
@@ -56,14 +79,14 @@ fn gauge_line(app: App) {
   spoke = app.rotation.spoke
   runs: List<Run> = [
     Run { text: "Gauge at {spoke_name(spoke).pad_end(3)}  ", style: gauge_style },
-    Run { text: wording.gauge_reading(app.wheel, spoke) },
+    Run { text: wording.gauge_reading(app.wheel(), spoke) },
   ]
 
   ui.styled_text(runs, wraps: false)
 }
 
 fn verdict(app: App) {
-  (word, color): (Str, Color) = if passes(app.wheel) {
+  (word, color): (Str, Color) = if passes(app.wheel()) {
     ("PASS", good_color)
   } else {
     ("FAIL", bad_color)
@@ -71,7 +94,7 @@ fn verdict(app: App) {
 
   ui.styled_text([
     Run { text: " {word} ", style: Style { color, bold: true, reverse: true } },
-    Run { text: " {wording.reasons(app.wheel)}", style: Style { color, bold: true } },
+    Run { text: " {wording.reasons(app.wheel())}", style: Style { color, bold: true } },
   ])
 }
 

@@ -93,9 +93,49 @@ test "the verdict follows each turn" {
 test "a nipple at the end of its thread says so, and stays there" {
   var stand = Stand.new()
   expect stand.press("t".repeat(9)).contains("L1 won't go any tighter")
-  expect stand.app.wheel.nipples[0] == 8 and not stand.press("l").contains("won't")
+  expect stand.app.wheel().nipples[0] == 8 and not stand.press("l").contains("won't")
   expect stand.press("l".repeat(18)).contains("L1 won't go any looser")
-  expect stand.app.wheel.nipples[0] == -10
+  expect stand.app.wheel().nipples[0] == -10
+}
+
+test "each lesson opens by its number, with its whole briefing on 80 by 24" {
+  lesson = each(Lesson.all)
+  screen = Stand.new().press("{Int(lesson) + 1}")
+  expect screen.contains(lesson.title) and screen.contains("Simplified model")
+  expect screen.words().list().join(" ").contains(lesson.briefing())
+  expect screen.contains("FAIL") and not screen.contains("…")
+}
+
+test "n and p go through the lessons, and stop at the ends" {
+  var stand = Stand.new()
+  expect stand.press("pn").contains("One tight spoke")
+  expect stand.press("n".repeat(9)).contains("An off-center rear wheel")
+  expect stand.press("p").contains("A hard winter")
+}
+
+test "the straight, slack wheel fails with its reason, and passes after two laps of tightening" {
+  var stand = Stand.new()
+  expect stand.press("5").contains("FAIL  32 spokes dangerously slack, though the rim is true")
+  expect stand.press("t{right}".repeat(32)).contains("FAIL  32 spokes dangerously slack")
+  expect stand.press("t{right}".repeat(32)).contains(" PASS ")
+}
+
+test "the off-center wheel shows where the hub is, until it's centered" {
+  var stand = Stand.new()
+  screen = stand.press("7")
+  expect screen.contains("FAIL  off center") and screen.contains("hub's middle ⡀")
+  expect screen.contains("Center ✗ 1.28 mm left")
+  centered = stand.press("ll]".repeat(16) + right + "t]".repeat(16))
+  expect centered.contains("It's perfect.\nPress 1 to go back") and not centered.contains("hub")
+}
+
+test "a lesson's work is kept until R restarts that lesson" {
+  var stand = Stand.new()
+  fresh = stand.press("")
+  expect stand.press("{right}]]]]tttttt").contains("Press n for the next lesson")
+  expect stand.press("ntR").starts_with(" ✓  2  3 ")
+  expect stand.press("1r").contains(" PASS ")
+  expect stand.press("R") == fresh
 }
 
 test "a screen of any size can be drawn" (columns: u8, rows: u8) {

@@ -1,7 +1,9 @@
 // Measurements and messages in words.
 import ./app { App }
-import ./inspection { Fault, faults, is_overtight, is_slack }
+import ./inspection { Fault, faults, is_overtight, is_slack, passes }
+import ./lessons { Lesson }
 import ./plot { spoke_name }
+import ./score
 import ./wheel { Microns, Permille, Spoke, Wheel, all_spokes, perfect_tension, side_of, target_kgf }
 
 // Numbers are rounded away from perfect, so one that's out of tolerance never looks as if it's in.
@@ -69,10 +71,30 @@ fn spokes_where(is_counted: fn(Spoke) -> Bool) -> Text {
 
 pub fn message(app: App) -> Text {
   match app.message {
-    :briefing => app.lesson.briefing()
+    :briefing => if passes(app.wheel()) { what_next(app) } else { app.lesson.briefing() }
     :end_of_thread(turn) => match turn.direction {
       :tighten => "{spoke_name(turn.spoke)} won't go any tighter. Its nipple would strip."
       :loosen => "{spoke_name(turn.spoke)} won't go any looser. Its nipple would fall off."
     }
   }
+}
+
+fn what_next(app: App) -> Text {
+  unfinished = Lesson.all.first_where(lesson => not passes(app.wheel_for(lesson)))
+    else return "Every wheel is ready to ride. You've finished your apprenticeship!"
+
+  step = if app.lesson.next() is some(next) {
+    "n for the next lesson: {next.title}"
+  } else {
+    "{Int(unfinished) + 1} to go back and finish: {unfinished.title}"
+  }
+
+  is_perfect = score.error(app.wheel()) == 0
+  praise = if is_perfect {
+    "It's perfect."
+  } else {
+    "For a perfect one, chase the error down to 0."
+  }
+
+  "This wheel is ready to ride. {praise}\nPress {step}."
 }
