@@ -1,19 +1,31 @@
 // The state of the truing stand, and what the apprentice can do to it. This module knows nothing
 // about the screen.
+import ./coach { Advice }
 import ./lessons { Lesson }
 import ./rotation { Rotation }
+import ./score
 import ./wheel { Direction, Turn, Wheel }
 
 // What the stand has to say about the last thing that was done.
-pub type Message = briefing | end_of_thread(Turn)
+pub type Message =
+  | briefing
+  | end_of_thread(Turn)
+  | advice(Advice)
+  | no_advice_needed
+  | advice_followed(error_before: Int)
 
 pub type App {
   pub readonly lesson: Lesson = :loose_spoke,
   // The wheels that have been worked on. Leaving a lesson doesn't lose its work.
   worked_on: Map<Lesson, Wheel> = Map(),
-  pub rotation: Rotation = Rotation.new(),
+  pub readonly rotation: Rotation = Rotation.new(),
   pub readonly message: Message = :briefing,
 }
+  // **Advice is never stale.** What's on show is a turn that improves the wheel in the stand.
+  claim if @message is :advice(advice) {
+    @wheel().turned(advice.turn) == some(advice.outcome)
+      and score.error(advice.outcome) < score.error(@wheel())
+  }
 
 pub fn App.new() -> App { App {} }
 
@@ -29,9 +41,15 @@ pub fn App.open(edit self, lesson: Lesson) {
 }
 
 pub fn App.restart_lesson(edit self) {
-  _ = @worked_on.swap_remove(@lesson)
   @open(@lesson)
+  _ = @worked_on.swap_remove(@lesson)
 }
+
+pub fn App.spin_or_stop(edit self) { @rotation.spin_or_stop() }
+
+pub fn App.move_by(edit self, spokes: i8) { @rotation.move_by(spokes) }
+
+pub fn App.tick(edit self) { @rotation.tick() }
 
 // Turns the spoke that's at the gauge. That stops the wheel, so the next turn gets the same spoke.
 pub fn App.turn(edit self, direction: Direction) {
@@ -47,6 +65,22 @@ pub fn App.turn(edit self, direction: Direction) {
     return
   }
 
-  @message = :briefing
+  was_advised = @message is :advice(advice) and advice.turn == turn
+  @message = if was_advised { :advice_followed(score.error(@wheel())) } else { :briefing }
   @worked_on[@lesson] = after
+}
+
+// The coach brings the spoke to the gauge, but leaves the turn to the apprentice.
+pub fn App.ask_coach(edit self) {
+  claim @wheel() == (old self).wheel()
+  claim if @message is :advice(advice) {
+    @rotation.spoke == advice.turn.spoke and not @rotation.is_spinning
+  }
+
+  if coach.advise(@wheel()) is some(advice) {
+    @rotation.stop_at(advice.turn.spoke)
+    @message = :advice(advice)
+  } else {
+    @message = :no_advice_needed
+  }
 }

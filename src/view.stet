@@ -5,7 +5,6 @@ import ./app { App }
 import ./inspection { passes }
 import ./lessons { Lesson }
 import ./plot { bad_color, gauge_style, good_color, spoke_name }
-import ./score
 import ./traces
 import ./wording
 
@@ -17,6 +16,7 @@ const key_hints = [
   ("←→", "spoke"),
   ("t", "tighten"),
   ("l", "loosen"),
+  ("c", "coach"),
   ("n", "next"),
   ("q", "quit"),
 ]
@@ -32,17 +32,18 @@ pub fn show(edit app: App) {
   key_line()
 
   handle_keys(edit app)
-  if app.rotation.is_moving() and ui.every("spin", tick) { app.rotation.tick() }
+  if app.rotation.is_moving() and ui.every("spin", tick) { app.tick() }
 }
 
 fn handle_keys(edit app: App) {
-  if ui.is_pressed(:char(' ')) { app.rotation.spin_or_stop() }
-  if ui.is_pressed(:left) { app.rotation.move_by(-1) }
-  if ui.is_pressed(:right) { app.rotation.move_by(1) }
-  if ui.is_pressed(:char('[')) { app.rotation.move_by(-2) }
-  if ui.is_pressed(:char(']')) { app.rotation.move_by(2) }
+  if ui.is_pressed(:char(' ')) { app.spin_or_stop() }
+  if ui.is_pressed(:left) { app.move_by(-1) }
+  if ui.is_pressed(:right) { app.move_by(1) }
+  if ui.is_pressed(:char('[')) { app.move_by(-2) }
+  if ui.is_pressed(:char(']')) { app.move_by(2) }
   if ui.is_pressed(:char('t')) or ui.is_pressed(:up) { app.turn(:tighten) }
   if ui.is_pressed(:char('l')) or ui.is_pressed(:down) { app.turn(:loosen) }
+  if ui.is_pressed(:char('c')) { app.ask_coach() }
   if app.lesson.next() is some(next) and ui.is_pressed(:char('n')) { app.open(next) }
   if app.lesson.previous() is some(previous) and ui.is_pressed(:char('p')) { app.open(previous) }
   for lesson in Lesson.all {
@@ -70,7 +71,7 @@ fn title_bar(app: App) {
   ui.row(gap: 1, () => {
     ui.styled_text(Lesson.all.map(lesson => lesson_tab(app, lesson)), wraps: false)
     ui.label(app.lesson.title, style: Style { bold: true }, width: :fill)
-    ui.label("Error {score.error(app.wheel()).with_commas()} ")
+    ui.label("Error {wording.error_text(app.wheel())} ")
     ui.label("Simplified model", style: Style { italic: true })
   })
 }

@@ -138,6 +138,51 @@ test "a lesson's work is kept until R restarts that lesson" {
   expect stand.press("R") == fresh
 }
 
+test "the coach brings its spoke to the gauge, and the turn does what was promised" {
+  var stand = Stand.new()
+  advised = stand.press("c")
+  expect advised.contains("Coach: tighten R10 a quarter turn, mainly for the tension.")
+  expect advised.contains("Press t, and the error will fall from 678 to 519.")
+  expect advised.contains("Gauge at R10") and advised.contains("Error 678 ")
+
+  _ = stand.wait(20)
+  followed = stand.press("t")
+  expect followed.contains("The error fell from 678 to 519.") and followed.contains("Error 519 ")
+}
+
+test "advice doesn't say to press a key that would turn another spoke" {
+  expect Stand.new().press("c" + each(" ", right)).contains("Stop at R10 and press t")
+}
+
+test "advice goes away, with no praise, when the wheel changes in some other way" {
+  expect not Stand.new().press("c" + each("l", "{right}t", "n", "R")).contains("Coach")
+}
+
+// The error in the title bar.
+fn shown_error(screen: Str) -> Int {
+  (_, some(rest)) = screen.cut_text("Error ") else panic("there's no error on the screen")
+  rest.cut(' ').0.replace(",", "").to_int() else panic("the error isn't a number")
+}
+
+test "an apprentice who does just what the screen says passes every lesson" {
+  set_time_limit(120s)
+  var stand = Stand.new(), screen = stand.press("")
+  for _ in Lesson.all {
+    while screen.contains(" FAIL ") {
+      before = shown_error(screen)
+      (_, some(rest)) = stand.press("c").cut_text("\nPress ") else panic("there's no advice")
+      screen = stand.press(rest.first_bytes(1))
+      expect shown_error(screen) < before and not screen.contains("…")
+    }
+
+    expect stand.press("c").contains("nothing that you have to turn")
+    screen = stand.press("n")
+  }
+
+  expect screen.starts_with(" ✓ ".repeat(7))
+  expect stand.press("1").contains("You've finished your apprenticeship!")
+}
+
 test "a screen of any size can be drawn" (columns: u8, rows: u8) {
   _ = Stand.new((Int(columns), Int(rows) / 4)).press("t")
 }

@@ -1,5 +1,6 @@
 // Measurements and messages in words.
 import ./app { App }
+import ./coach { Advice }
 import ./inspection { Fault, faults, is_overtight, is_slack, passes }
 import ./lessons { Lesson }
 import ./plot { spoke_name }
@@ -72,11 +73,38 @@ fn spokes_where(is_counted: fn(Spoke) -> Bool) -> Text {
 pub fn message(app: App) -> Text {
   match app.message {
     :briefing => if passes(app.wheel()) { what_next(app) } else { app.lesson.briefing() }
+    :advice(advice) => advice_text(app, advice)
+    :no_advice_needed => "Coach: this wheel passes, so there's nothing that you have to turn."
+    :advice_followed(before) => if passes(app.wheel()) {
+      what_next(app)
+    } else {
+      "Coach: good. The error fell from {before.with_commas()} to {error_text(app.wheel())}.\n"
+        + "Carry on, or press c to ask again."
+    }
     :end_of_thread(turn) => match turn.direction {
       :tighten => "{spoke_name(turn.spoke)} won't go any tighter. Its nipple would strip."
       :loosen => "{spoke_name(turn.spoke)} won't go any looser. Its nipple would fall off."
     }
   }
+}
+
+pub fn error_text(wheel: Wheel) -> Text { score.error(wheel).with_commas() }
+
+fn advice_text(app: App, advice: Advice) -> Text {
+  (wheel, turn) = (app.wheel(), advice.turn)
+  key = if turn.direction is :tighten { "t" } else { "l" }
+
+  // The key would turn some other spoke if the apprentice has moved the wheel since asking.
+  is_at_gauge = app.rotation.spoke == turn.spoke and not app.rotation.is_spinning
+  prompt = if is_at_gauge {
+    "Press {key}"
+  } else {
+    "Stop at {spoke_name(turn.spoke)} and press {key}"
+  }
+
+  "Coach: {turn.direction.name} {spoke_name(turn.spoke)} a quarter turn, "
+    + "mainly for the {advice.main_benefit(wheel).name}.\n"
+    + "{prompt}, and the error will fall from {error_text(wheel)} to {error_text(advice.outcome)}."
 }
 
 fn what_next(app: App) -> Text {
