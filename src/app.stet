@@ -20,6 +20,7 @@ pub type App {
   worked_on: Map<Lesson, Wheel> = Map(),
   pub readonly rotation: Rotation = Rotation.new(),
   pub readonly message: Message = :briefing,
+  pub readonly is_help_open: Bool = false,
 }
   // **Advice is never stale.** What's on show is a turn that improves the wheel in the stand.
   claim if @message is :advice(advice) {
@@ -44,6 +45,8 @@ pub fn App.restart_lesson(edit self) {
   @open(@lesson)
   _ = @worked_on.swap_remove(@lesson)
 }
+
+pub fn App.toggle_help(edit self) { @is_help_open = not @is_help_open }
 
 pub fn App.spin_or_stop(edit self) { @rotation.spin_or_stop() }
 

@@ -2,6 +2,7 @@
 import extra/term_ui as ui
 import extra/tui { Color, Run, Style }
 import ./app { App }
+import ./help
 import ./inspection { passes }
 import ./lessons { Lesson }
 import ./plot { bad_color, gauge_style, good_color, spoke_name }
@@ -12,12 +13,13 @@ import ./wording
 const tick = 80ms
 
 const key_hints = [
-  ("space", "spin/stop"),
+  ("space", "spin"),
   ("←→", "spoke"),
   ("t", "tighten"),
   ("l", "loosen"),
   ("c", "coach"),
   ("n", "next"),
+  ("?", "help"),
   ("q", "quit"),
 ]
 
@@ -32,6 +34,7 @@ pub fn show(edit app: App) {
   key_line()
 
   handle_keys(edit app)
+  if app.is_help_open and help.show() { app.toggle_help() }
   if app.rotation.is_moving() and ui.every("spin", tick) { app.tick() }
 }
 
@@ -52,6 +55,7 @@ fn handle_keys(edit app: App) {
 
   // This throws work away, and r is next to t, so it takes a capital.
   if ui.is_pressed(:char('R')) { app.restart_lesson() }
+  if ui.is_pressed(:char('?')) { app.toggle_help() }
   if ui.is_pressed(:char('q')) { ui.quit() }
 }
 

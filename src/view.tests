@@ -183,6 +183,39 @@ test "an apprentice who does just what the screen says passes every lesson" {
   expect stand.press("1").contains("You've finished your apprenticeship!")
 }
 
+test "help explains the model, and keeps keys from the wheel until it's closed" {
+  var stand = Stand.new()
+  before = stand.press("")
+  page = stand.press("?tn")
+  expect page.contains("The model is simplified.") and page.contains("Press Esc or ? to go back.")
+  expect stand.press(each("?", "\x1b")) == before
+}
+
+test "q quits, even from help" {
+  var stand = Stand.new()
+  _ = stand.press(each("q", "?q"))
+  expect stand.session.has_quit()
+}
+
+test "after any keys, the verdict is the wheel's and the model is called simplified" (
+  choices: List<u8>,
+) {
+  var stand = Stand.new()
+  for choice in choices {
+    events = stand.session.active_events()
+    stand.session.send_event(events[choice % events.size])
+    screen = stand.wait(1)
+    if stand.session.has_quit() { return }
+
+    expect screen.contains("Simplified model") or screen.contains("The model is simplified.")
+    if not stand.app.is_help_open {
+      is_passing = passes(stand.app.wheel())
+      expect screen.contains(" PASS ") == is_passing and screen.contains(" FAIL ") != is_passing
+      expect screen.contains("✗") != is_passing and not screen.contains("…")
+    }
+  }
+}
+
 test "a screen of any size can be drawn" (columns: u8, rows: u8) {
-  _ = Stand.new((Int(columns), Int(rows) / 4)).press("t")
+  _ = Stand.new((Int(columns), Int(rows) / 4)).press(each("t", "7c", "?"))
 }

@@ -1,0 +1,45 @@
+// The help page, which has every key, and says what the model leaves out.
+import extra/term_ui as ui
+import extra/tui { Run, Style }
+
+const keys = [
+  ("space", "spin the wheel, or stop it"),
+  ("← →", "bring the next spoke to the gauge, or with [ ] the next on its side"),
+  ("t ↑", "tighten that spoke a quarter turn"),
+  ("l ↓", "loosen it a quarter turn"),
+  ("c", "ask the coach for a turn"),
+  ("n p", "next or previous lesson, or 1 to 7 to pick one"),
+  ("R", "restart this lesson"),
+  ("q", "quit"),
+]
+
+const paragraphs: List<Text> = [
+  "The rim is unrolled across the screen. Tightening a spoke pulls the rim near it toward that "
+    + "spoke's side (L or R) and toward the hub. To pass, center the rim and keep every trace "
+    + "between its dotted lines. The error adds up all four measurements, and is 0 on a perfect "
+    + "wheel.",
+  "The model is simplified. Every quarter turn has the same effect, spokes don't twist or stick, "
+    + "and the rim has no dents. A real wheel is less forgiving, so use its maker's tensions.",
+]
+
+// Returns true when the apprentice closes it.
+pub fn show() -> Bool {
+  var is_closed = false
+  ui.dialog("help", "Wheel truing stand", width: :at_most(78), gap: 1, () => {
+    ui.column(() => {
+      for (key, action) in keys {
+        ui.styled_text([
+          Run { text: key.pad_end(7), style: Style { bold: true } },
+          Run { text: action },
+        ])
+      }
+    })
+
+    for paragraph in paragraphs { ui.text(paragraph) }
+    ui.label("Press Esc or ? to go back.", style: Style { dim: true })
+    if ui.is_pressed(:escape) or ui.is_pressed(:char('?')) { is_closed = true }
+    if ui.is_pressed(:char('q')) { ui.quit() }
+  })
+
+  is_closed
+}
