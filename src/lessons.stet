@@ -24,8 +24,8 @@ pub fn Lesson.briefing(self) -> Text {
       + "right spokes equally under the bulge, so that their side pulls cancel."
     :slack => "This one looks perfect, but its spokes would unwind on the road. Go around and "
       + "give each a quarter turn, and then go around again."
-    :neglected => "Everything is a little wrong. Mend the worst spokes first, and then take "
-      + "turns on the biggest wobble and the biggest hop."
+    :neglected => "Everything is a little wrong. Mend the worst spokes first, and then "
+      + "alternate between the biggest wobble and the biggest hop."
     :off_center => "The rim is straight, but sits left of the hub's middle. Loosen every left "
       + "spoke and tighten every right one. [ and ] keep to one side."
   }

@@ -58,7 +58,8 @@ fn hop_heading(wheel: Wheel) {
 fn tension_heading(wheel: Wheel) {
   status = check(wheel, [:slack, :overtight], wording.tension_spread(wheel))
   (low, high) = (perfect_tension - tension_tolerance, perfect_tension + tension_tolerance)
-  heading("Tension      ", status, "allowed {percent(low)}% to {percent(high)}%")
+  limit = "allowed {percent(low)}% to {percent(high)}% of {wording.target_tension(wheel.hub)}"
+  heading("Tension      ", status, limit)
 }
 
 // A measurement, with a mark as well as a color for whether the wheel has any of these faults.

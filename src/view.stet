@@ -30,7 +30,7 @@ pub fn show(edit app: App) {
   traces.show(app)
   gauge_line(app)
   verdict(app)
-  ui.column(height: :fixed(2), () => ui.text(wording.message(app)))
+  message_area(app)
   key_line()
 
   handle_keys(edit app)
@@ -71,11 +71,15 @@ fn lesson_tab(app: App, lesson: Lesson) -> Run {
   }
 }
 
+// On a narrow screen, everything else gives way to the notice about the model.
 fn title_bar(app: App) {
-  ui.row(gap: 1, () => {
-    ui.styled_text(Lesson.all.map(lesson => lesson_tab(app, lesson)), wraps: false)
-    ui.label(app.lesson.title, style: Style { bold: true }, width: :fill)
-    ui.label("Error {wording.error_text(app.wheel())} ")
+  ui.row(gap: 2, () => {
+    ui.row(width: :fill, gap: 1, () => {
+      ui.styled_text(Lesson.all.map(lesson => lesson_tab(app, lesson)), wraps: false)
+      ui.label(app.lesson.title, style: Style { bold: true }, width: :fill)
+      ui.label("Error {wording.error_text(app.wheel())}")
+    })
+
     ui.label("Simplified model", style: Style { italic: true })
   })
 }
@@ -103,6 +107,16 @@ fn verdict(app: App) {
   ])
 }
 
+// This keeps its height whatever it says, so that the traces don't jump.
+fn message_area(app: App) {
+  ui.with_size(height: :fit, (columns, _) => {
+    ui.column(
+      height: :fixed(if columns >= 80 { 2 } else { 4 }),
+      () => ui.text(wording.message(app)),
+    )
+  })
+}
+
 fn key_line() {
   var runs = List<Run>()
   for (key, action) in key_hints {
@@ -110,5 +124,5 @@ fn key_line() {
     runs.push(Run { text: " {action}  ", style: Style { dim: true } })
   }
 
-  ui.styled_text(runs, wraps: false)
+  ui.styled_text(runs)
 }

@@ -77,7 +77,7 @@ test "each heading gives the worst reading, and says whether it passes" {
   screen = Stand.new().press("")
   expect screen.contains("✗ 0.80 mm at R10  max 0.30 mm") and screen.contains("✗ 0.40 mm at R10")
   expect screen.contains("Center ✓ 0.20 mm left  max 0.50 mm")
-  expect screen.contains("✗ 47% to 107%  allowed 80% to 120%")
+  expect screen.contains("✗ 47% to 107%  allowed 80% to 120% of 100 kgf")
 }
 
 test "the verdict follows each turn" {
@@ -124,7 +124,7 @@ test "the off-center wheel shows where the hub is, until it's centered" {
   var stand = Stand.new()
   screen = stand.press("7")
   expect screen.contains("FAIL  off center") and screen.contains("hub's middle ⡀")
-  expect screen.contains("Center ✗ 1.28 mm left")
+  expect screen.contains("Center ✗ 1.28 mm left") and screen.contains("of 80 kgf L, 120 kgf R")
   centered = stand.press("ll]".repeat(16) + right + "t]".repeat(16))
   expect centered.contains("It's perfect.\nPress 1 to go back") and not centered.contains("hub")
 }
@@ -214,6 +214,11 @@ test "after any keys, the verdict is the wheel's and the model is called simplif
       expect screen.contains("✗") != is_passing and not screen.contains("…")
     }
   }
+}
+
+test "a narrow screen still has the whole of the advice, and the key to quit" {
+  screen = Stand.new((50, 24)).press("c")
+  expect screen.contains("519.") and screen.contains("quit") and screen.contains("Simplified model")
 }
 
 test "a screen of any size can be drawn" (columns: u8, rows: u8) {

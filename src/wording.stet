@@ -5,7 +5,9 @@ import ./inspection { Fault, faults, is_overtight, is_slack, passes }
 import ./lessons { Lesson }
 import ./plot { spoke_name }
 import ./score
-import ./wheel { Microns, Permille, Spoke, Wheel, all_spokes, perfect_tension, side_of, target_kgf }
+import ./wheel {
+  Hub, Microns, Permille, Spoke, Wheel, all_spokes, perfect_tension, side_of, target_kgf,
+}
 
 // Numbers are rounded away from perfect, so one that's out of tolerance never looks as if it's in.
 pub fn millimeters(length: Microns) -> Text {
@@ -38,6 +40,11 @@ pub fn worst(measure: fn(Spoke) -> Microns) -> Text {
   spoke = all_spokes.max_by(at => measure(at).abs()) else panic("a wheel has spokes")
   if measure(spoke) == 0 { return millimeters(0) }
   "{millimeters(measure(spoke))} at {spoke_name(spoke)}"
+}
+
+pub fn target_tension(hub: Hub) -> Text {
+  (left, right) = (target_kgf(hub, :left), target_kgf(hub, :right))
+  if left == right { "{left} kgf" } else { "{left} kgf L, {right} kgf R" }
 }
 
 pub fn tension_spread(wheel: Wheel) -> Text {

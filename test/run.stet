@@ -13,25 +13,41 @@ fn wait_for(terminal: net.Conn, edit screen: tui.Pane, text: Str) {
   }
 }
 
-fn main() {
+fn play(columns: tui.Dimension, rows: tui.Dimension) {
   program = settings.program("PROGRAM") else panic("PROGRAM isn't set")
   options = exec.Start {
     input: :terminal,
     output: :terminal,
-    rows: 24,
-    columns: 80,
+    rows,
+    columns,
     input_permit: exec.any_input(),
   }
 
   :started(child) = exec.start(program, options) else panic("it didn't start")
   terminal = Exec.stream(child, :input) else panic("it has no terminal")
-  var screen = tui.Pane.new(80, 24, 0)
+  var screen = tui.Pane.new(columns, rows, 0)
   wait_for(terminal, edit screen, "Simplified model")
-  terminal.add("t".bytes)
-  wait_for(terminal, edit screen, "(107 kgf)")
+
+  // The wheel spins by itself, and then the coach leads the way through the first lesson.
+  wait_for(terminal, edit screen, "Gauge at R2")
+  terminal.add("c".bytes)
+  wait_for(terminal, edit screen, "Coach: tighten R10")
+  terminal.add("ttttt".bytes)
+  wait_for(terminal, edit screen, " PASS ")
+
+  // The longest lesson is typed all at once.
+  terminal.add("5".bytes)
+  wait_for(terminal, edit screen, "32 spokes dangerously slack")
+  terminal.add("t\x1b[C".repeat(64).bytes)
+  wait_for(terminal, edit screen, " PASS ")
   terminal.add("q".bytes)
 
   // Read to the end, since it can't end while the terminal's buffer is full.
   while tasks.limit_waits(10s, () => terminal.next()) is not none {}
   if not exec.wait_for_end(child) is :exited(0) { panic("it didn't end cleanly") }
+}
+
+fn main() {
+  play(80, 24)
+  play(400, 120)
 }
