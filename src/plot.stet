@@ -59,10 +59,11 @@ fn whole(number: F64) -> Int {
 
 fn gauge_column(columns: Size) -> Int { columns / 2 }
 
-// `position` is the place on the rim that's at the gauge.
+// `position` is the place on the rim that's at the gauge. Halves round the same way on both sides
+// of the gauge, or two spokes' names could run together.
 fn spoke_column(spoke: Spoke, position: F64, columns: Size) -> Int {
   from_gauge = (F64(spoke) - position) * F64(columns) / F64(spoke_count)
-  (gauge_column(columns) + whole(from_gauge)).floor_mod(columns)
+  (gauge_column(columns) + whole((from_gauge + 0.5).floor())).floor_mod(columns)
 }
 
 // A cell has only one color, so things that differ are drawn as layers, and later ones cover it.

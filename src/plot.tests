@@ -49,3 +49,9 @@ test "80 columns name every spoke, with the chosen one at the gauge" {
   expect frame.text().lines()[1].find_bytes("R10") == 39
   expect frame.text().contains("L31") and frame.text().contains("R2 ")
 }
+
+test "names stay apart on the narrowest screen that has them all" {
+  var frame = Frame.new((64, 2))
+  draw_spoke_names(edit frame, 0, 0.25)
+  expect frame.text().contains("L31 L1 ")
+}

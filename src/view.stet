@@ -10,7 +10,7 @@ import ./traces
 import ./wording
 
 // The wheel spins once in about twenty seconds.
-const tick = 80ms
+pub const tick = 80ms
 
 const key_hints = [
   ("space", "spin"),

@@ -1,37 +1,9 @@
-// A Session runs the view with no terminal.
-import extra/tui { Frame }
+import ./stand { Stand }
 
 const left = "\x1b[D"
 const right = "\x1b[C"
 const up = "\x1b[A"
 const down = "\x1b[B"
-
-type Stand { app: App, session: ui.Session }
-
-fn Stand.new(size: (Int, Int) = (80, 24)) -> Stand {
-  var stand = Stand { app: App.new(), session: ui.Session.new(size) }
-  _ = stand.frame()
-  stand
-}
-
-fn Stand.frame(edit self) -> Frame {
-  @session.render((edit provider) => with ui.View = edit provider { show(edit @app) })
-}
-
-// Returns the text on the screen after these keys are typed.
-fn Stand.press(edit self, keys: Str) -> Text {
-  @session.send_keys(keys)
-  @frame().text()
-}
-
-fn Stand.wait(edit self, ticks: Int) -> Text {
-  for _ in 0..ticks {
-    @session.advance(tick)
-    _ = @frame()
-  }
-
-  @frame().text()
-}
 
 test "the first screen has three traces, and says that the model is simplified" {
   screen = Stand.new().press("")
@@ -200,6 +172,7 @@ test "q quits, even from help" {
 test "after any keys, the verdict is the wheel's and the model is called simplified" (
   choices: List<u8>,
 ) {
+  set_time_limit(120s)
   var stand = Stand.new()
   for choice in choices {
     events = stand.session.active_events()

@@ -1,0 +1,32 @@
+// Runs the whole view with no terminal, for the tests of what's on the screen.
+import extra/term_ui as ui
+import extra/tui { Frame }
+import ./app { App }
+import ./view
+
+pub data Stand { app: App, session: ui.Session }
+
+pub fn Stand.new(size: (Int, Int) = (80, 24)) -> Stand {
+  var stand = Stand { app: App.new(), session: ui.Session.new(size) }
+  _ = stand.frame()
+  stand
+}
+
+pub fn Stand.frame(edit self) -> Frame {
+  @session.render((edit provider) => with ui.View = edit provider { view.show(edit @app) })
+}
+
+// Returns the text on the screen after these keys are typed.
+pub fn Stand.press(edit self, keys: Str) -> Text {
+  @session.send_keys(keys)
+  @frame().text()
+}
+
+pub fn Stand.wait(edit self, ticks: Int) -> Text {
+  for _ in 0..ticks {
+    @session.advance(view.tick)
+    _ = @frame()
+  }
+
+  @frame().text()
+}

@@ -1,0 +1,254 @@
+// These tests read the dots back off the whole screen, as an apprentice would: they find a trace by
+// its heading, and a spoke by its name. They use none of the drawing code to say what's right.
+import arrays
+import extra/tui { Frame }
+import ./lessons { Lesson }
+import ./stand { Stand }
+import ./wheel { Nipple, Spoke }
+
+// One braille dot, counted from the top left of its trace.
+data Dot { x: Int, y: Int, style: Style }
+
+// What a trace should show of one wheel. Up is positive, and `values` has one for each spoke.
+data Expected { values: List<Int>, middle: Int, tolerance: Int }
+
+table Panel | heading: Str   | next_heading: Str {
+  wobble    | "Wobble ↑left" | "Hop"
+  hop       | "Hop ↑high"    | "Tension"
+  tension   | "Tension"      | "Gauge at"
+}
+
+fn Panel.expected(self, wheel: Wheel) -> Expected {
+  match self {
+    :wobble => Expected {
+      values: all_spokes.map(at => wheel.offset() + wheel.wobble(at)),
+      middle: wheel.offset(),
+      tolerance: 300,
+    }
+    :hop => Expected { values: all_spokes.map(at => wheel.hop(at)), middle: 0, tolerance: 300 }
+    :tension => Expected {
+      values: all_spokes.map(at => wheel.tension(at) - 1000),
+      middle: 0,
+      tolerance: 200,
+    }
+  }
+}
+
+fn Expected.is_out(self, spoke: Int) -> Bool {
+  (@values[spoke.floor_mod(32)] - @middle).abs() > @tolerance
+}
+
+fn row_starting(frame: Frame, words: Str) -> Int {
+  frame.text().lines().find_where(line => line.starts_with(words)) else panic("no row has {words}")
+}
+
+// The column that a spoke's name is centered on. A name may wrap around the screen's edge.
+fn column_named(frame: Frame, spoke: Spoke) -> Int {
+  row = row_starting(frame, "Gauge at") - 2 + spoke % 2
+  names = frame.text().lines()[row].pad_end(frame.columns).repeat(2)
+  name = "{if spoke % 2 == 0 { "L" } else { "R" }}{spoke + 1} "
+  ((names.find_bytes(name) else panic("{name}isn't named")) + 1) % frame.columns
+}
+
+// Unicode numbers a braille cell's dots in this order, as (across, down).
+const braille_dots = [(0, 0), (0, 1), (0, 2), (1, 0), (1, 1), (1, 2), (0, 3), (1, 3)]
+
+fn dots_in(rows: [List<Run>]) -> List<Dot> {
+  var dots = List<Dot>()
+  for row, runs in rows {
+    var column = 0
+    for run in runs {
+      for char in run.text.chars {
+        for bit, (across, down) in braille_dots {
+          if char is '\u{2800}'..='\u{28ff}' and (Int(char) >> bit) % 2 == 1 {
+            dots.push(Dot { x: 2 * column + across, y: 4 * row + down, style: run.style })
+          }
+        }
+
+        column += 1
+      }
+    }
+  }
+
+  dots
+}
+
+// The values at a trace's top and bottom dots.
+data Scale { high: Int, low: Int, height: Int }
+
+// A scale goes in steps of half a tolerance, and at least three each way. It has room for all
+// that's drawn of the wheel, both as it is and as the lesson began.
+fn scale_for(now: Expected, start: Expected, height: Int) -> Scale {
+  step = now.tolerance / 2
+  var high = 3 * step, low = -3 * step
+  for shown in [now, start] {
+    for value in shown.values + [shown.middle - shown.tolerance, shown.middle + shown.tolerance] {
+      while value > high { high += step }
+      while value < low { low -= step }
+    }
+  }
+
+  Scale { high, low, height }
+}
+
+// Whether a dot is the nearest one to a value.
+fn Scale.shows(self, dot: Dot, value: Int) -> Bool {
+  span = @high - @low
+  2 * (dot.y * span - (@high - value) * (@height - 1)).abs() <= span
+}
+
+// Whether a dot is within half a dot of the stretch between these values.
+fn Scale.is_among(self, dot: Dot, values: [Int]) -> Bool {
+  span = @high - @low
+  values.any(value => 2 * (dot.y * span - (@high - value) * (@height - 1)) <= span)
+    and values.any(value => 2 * (dot.y * span - (@high - value) * (@height - 1)) >= -span)
+}
+
+fn expect_bar(dots: [Dot], scale: Scale, shown: Expected, spoke: Spoke, column: Int) {
+  (bar, value) = (dots.filter(dot => dot.x / 2 == column), shown.values[spoke])
+  expect bar.any(dot => scale.shows(dot, 0)) and bar.any(dot => scale.shows(dot, value))
+  expect bar.all(dot => scale.is_among(dot, [0, value]))
+  expect bar.all(dot => (dot.style.color == :red) == shown.is_out(spoke))
+}
+
+// A name is in the nearest column to its spoke, so the spoke may be one dot to either side.
+fn expect_line(near: [Dot], scale: Scale, shown: Expected, spoke: Spoke) {
+  around = [spoke - 1, spoke, spoke + 1]
+  expect near.any(dot => scale.shows(dot, shown.values[spoke]))
+  expect near.all(dot => scale.is_among(dot, around.map(at => shown.values[at.floor_mod(32)])))
+
+  is_red = near.any(dot => dot.style.color == :red)
+  if shown.is_out(spoke) { expect is_red }
+  if is_red { expect around.any(at => shown.is_out(at)) }
+}
+
+fn expect_trace(frame: Frame, panel: Panel, app: App) {
+  top = row_starting(frame, panel.heading) + 1
+  end = row_starting(frame, panel.next_heading) - if panel is :tension { 2 } else { 0 }
+  dots = dots_in(frame.runs()[top..end])
+  shown = panel.expected(app.wheel())
+  scale = scale_for(shown, panel.expected(app.lesson.starting_wheel()), 4 * (end - top))
+
+  var readings = List<Dot>()
+  for dot in dots {
+    if dot.style.dim {
+      expect [-1, 1].any(side => scale.shows(dot, shown.middle + side * shown.tolerance))
+    } else if dot.style.color == :blue {
+      expect panel is :wobble and scale.shows(dot, 0)
+    } else {
+      readings.push(dot)
+    }
+  }
+
+  width = 2 * frame.columns
+  for spoke in all_spokes {
+    column = column_named(frame, spoke)
+    if panel is :tension {
+      expect_bar(readings, scale, shown, spoke, column)
+    } else {
+      near = readings.filter(dot => (dot.x - 2 * column + 1).floor_mod(width) <= 2)
+      expect_line(near, scale, shown, spoke)
+    }
+  }
+}
+
+fn expect_traces(edit stand: Stand) {
+  frame = stand.frame()
+  for panel in Panel.all { expect_trace(frame, panel, stand.app) }
+}
+
+// Goes once around the wheel in the stand, and turns each nipple to its position.
+fn Stand.set_nipples(edit self, nipples: [Nipple; 32]) {
+  for _ in 0..32 {
+    spoke = @app.rotation.spoke
+    while @app.wheel().nipples[spoke] < nipples[spoke] { @app.turn(:tighten) }
+    while @app.wheel().nipples[spoke] > nipples[spoke] { @app.turn(:loosen) }
+    @app.move_by(1)
+  }
+}
+
+test "in each lesson, every trace shows each spoke's reading above its name, as the wheel spins" {
+  var stand = Stand.new(each((80, 24), (131, 50)))
+  _ = stand.press("{each(1..=7)}")
+  expect_traces(edit stand)
+  _ = stand.wait(13)
+  expect_traces(edit stand)
+}
+
+test "the traces show the wheel in the stand, however it's been turned and wherever it faces" (
+  lesson: Lesson,
+  nipples: [Nipple; 32],
+  ticks: u8,
+  extra_columns: u8,
+) {
+  var stand = Stand.new((64 + extra_columns % 70, 40))
+  stand.app.open(lesson)
+  stand.set_nipples(nipples)
+  stand.app.spin_or_stop()
+  for _ in 0..ticks { stand.app.tick() }
+  expect_traces(edit stand)
+}
+
+test "the gauge's line is above the name of the spoke that a key would turn" (spoke: Spoke) {
+  var stand = Stand.new()
+  stand.app.move_by(i8(spoke))
+  for _ in 0..8 { stand.app.tick() }
+  frame = stand.frame()
+  gauges = frame.text().lines().filter_map(line => line.char_list().find('│'))
+  expect not gauges.is_empty() and gauges.all(column => column == column_named(frame, spoke))
+}
+
+test "both edges of each allowed band are drawn" {
+  frame = Stand.new((80, 50)).frame()
+  panel = each(Panel.all)
+  rows = row_starting(frame, panel.heading) + 1
+  dots = dots_in(frame.runs()[rows..row_starting(frame, panel.next_heading)])
+  expect Set.of(dots.filter(dot => dot.style.dim).map(dot => dot.y)).size == 2
+}
+
+// The words that follow a heading's name, up to its limit.
+fn status_after(screen: Str, name: Str) -> Text {
+  (_, some(rest)) = screen.cut_text(name) else panic("there's no heading {name}")
+  rest.trim_start().cut_text("  ").0
+}
+
+// Returns a length in hundredths of a millimeter, rounded up, as the screen should write it.
+fn written(microns: Int) -> Text { "{(F64((microns.abs() + 9) / 10) / 100.0).to_fixed(2)} mm" }
+
+fn mark(is_within: Bool) -> Str {
+  if is_within { "✓" } else { "✗" }
+}
+
+fn expect_worst(status: Str, readings: [Int]) {
+  worst = readings.map(reading => reading.abs()).max() else panic("a wheel has spokes")
+  (length, place) = status.cut_text(" at ")
+  expect length == "{mark(worst <= 300)} {written(worst)}" and (place is none) == (worst == 0)
+  if place is some(name) {
+    expect readings[(name[1..].to_int() else 0) - 1].abs() == worst
+  }
+}
+
+// Wheels whose nipples are this close to perfect pass some measurements and fail others.
+type Slightly = Int where -3 <= it <= 3
+
+test "each heading has the mark and the worst reading of its own measurement" (
+  lesson: Lesson,
+  nipples: [Slightly; 32],
+) {
+  var stand = Stand.new((120, 24))
+  stand.app.open(lesson)
+  stand.set_nipples(arrays.map(nipples, nipple => Nipple(nipple)))
+  (screen, wheel) = (stand.press(""), stand.app.wheel())
+  expect_worst(status_after(screen, "Wobble ↑left"), all_spokes.map(at => wheel.wobble(at)))
+  expect_worst(status_after(screen, "Hop ↑high"), all_spokes.map(at => wheel.hop(at)))
+
+  offset = wheel.offset()
+  side = if offset > 0 { " left" } else if offset < 0 { " right" } else { "" }
+  expect status_after(screen, "Center") == "{mark(offset.abs() <= 500)} {written(offset)}{side}"
+
+  tensions = all_spokes.map(spoke => wheel.tension(spoke)).sorted()
+  (low, high) = (percent(tensions[0]), percent(tensions[31]))
+  spread = if low == high { "{low}%" } else { "{low}% to {high}%" }
+  is_safe = tensions[0] >= 800 and tensions[31] <= 1200
+  expect status_after(screen, "Tension") == "{mark(is_safe)} {spread}"
+}
