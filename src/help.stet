@@ -13,19 +13,22 @@ const keys = [
   ("q", "quit"),
 ]
 
-const paragraphs: List<Text> = [
-  "The rim is unrolled across the screen. Tightening a spoke pulls the rim near it toward that "
-    + "spoke's side (L or R) and toward the hub. To pass, center the rim and keep every trace "
-    + "between its dotted lines. The error adds up all four measurements, and is 0 on a perfect "
-    + "wheel.",
-  "The model is simplified. Every quarter turn has the same effect, spokes don't twist or stick, "
-    + "and the rim has no dents. A real wheel is less forgiving, so use its maker's tensions.",
-]
+const about_the_model = "The model is simplified. Every quarter turn has the same effect, spokes "
+  + "don't twist or stick, and the rim has no dents. A real wheel is less forgiving, so use its "
+  + "maker's tensions."
+
+const about_the_screen = "The rim is unrolled across the screen. Tightening a spoke pulls the rim "
+  + "near it toward that spoke's side (L or R) and toward the hub. To pass, center the rim and "
+  + "keep every trace between its dotted lines. The error adds up all four measurements, and is 0 "
+  + "on a perfect wheel."
 
 // Returns true when the apprentice closes it.
 pub fn show() -> Bool {
   var is_closed = false
   ui.dialog("help", "Wheel truing stand", width: :at_most(78), gap: 1, () => {
+    // A small screen shows only the top of the page at first, so these two go there.
+    ui.text("Press Esc or ? to go back. Page Up and Page Down scroll.", style: Style { dim: true })
+    ui.text(about_the_model)
     ui.column(() => {
       for (key, action) in keys {
         ui.styled_text([
@@ -35,8 +38,7 @@ pub fn show() -> Bool {
       }
     })
 
-    for paragraph in paragraphs { ui.text(paragraph) }
-    ui.label("Press Esc or ? to go back.", style: Style { dim: true })
+    ui.text(about_the_screen)
     if ui.is_pressed(:escape) or ui.is_pressed(:char('?')) { is_closed = true }
     if ui.is_pressed(:char('q')) { ui.quit() }
   })

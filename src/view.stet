@@ -35,6 +35,7 @@ pub fn show(edit app: App) {
 
   handle_keys(edit app)
   if app.is_help_open and help.show() { app.toggle_help() }
+  model_notice()
   if app.rotation.is_moving() and ui.every("spin", tick) { app.tick() }
 }
 
@@ -71,7 +72,13 @@ fn lesson_tab(app: App, lesson: Lesson) -> Run {
   }
 }
 
-// On a narrow screen, everything else gives way to the notice about the model.
+const notice = "Simplified model"
+
+// This floats above everything, even help, in a corner that the title bar leaves for it.
+fn model_notice() {
+  ui.overlay(:top_right, () => ui.label(notice, style: Style { italic: true }))
+}
+
 fn title_bar(app: App) {
   ui.row(gap: 2, () => {
     ui.row(width: :fill, gap: 1, () => {
@@ -80,7 +87,7 @@ fn title_bar(app: App) {
       ui.label("Error {wording.error_text(app.wheel())}")
     })
 
-    ui.label("Simplified model", style: Style { italic: true })
+    ui.label("", width: :fixed(notice.size))
   })
 }
 

@@ -4,6 +4,7 @@ const left = "\x1b[D"
 const right = "\x1b[C"
 const up = "\x1b[A"
 const down = "\x1b[B"
+const page_down = "\x1b[6~"
 
 test "the first screen has three traces, and says that the model is simplified" {
   screen = Stand.new().press("")
@@ -163,6 +164,23 @@ test "help explains the model, and keeps keys from the wheel until it's closed" 
   expect stand.press(each("?", "\x1b")) == before
 }
 
+// The words on a screen that help fills, without its border and line breaks.
+fn help_words(screen: Str) -> Text {
+  screen.replace("│", " ").replace("┃", " ").words().list().join(" ")
+}
+
+test "on a small screen, help opens on all that it says of the model, and how to see the rest" {
+  var stand = Stand.new(each((78, 22), (60, 20), (56, 18), (40, 12)))
+  page = help_words(stand.press("?"))
+  expect page.contains(
+    "The model is simplified. Every quarter turn has the same effect, spokes don't twist or stick, "
+      + "and the rim has no dents. A real wheel is less forgiving, so use its maker's tensions."
+  )
+
+  expect page.contains("Press Esc or ? to go back.") and page.contains("Page Down")
+  expect help_words(stand.press(page_down.repeat(4))).contains("is 0 on a perfect wheel.")
+}
+
 test "q quits, even from help" {
   var stand = Stand.new()
   _ = stand.press(each("q", "?q"))
@@ -180,7 +198,7 @@ test "after any keys, the verdict is the wheel's and the model is called simplif
     screen = stand.wait(1)
     if stand.session.has_quit() { return }
 
-    expect screen.contains("Simplified model") or screen.contains("The model is simplified.")
+    expect screen.contains("Simplified model")
     if not stand.app.is_help_open {
       is_passing = passes(stand.app.wheel())
       expect screen.contains(" PASS ") == is_passing and screen.contains(" FAIL ") != is_passing
@@ -194,6 +212,16 @@ test "a narrow screen still has the whole of the advice, and the key to quit" {
   expect screen.contains("519.") and screen.contains("quit") and screen.contains("Simplified model")
 }
 
-test "a screen of any size can be drawn" (columns: u8, rows: u8) {
-  _ = Stand.new((Int(columns), Int(rows) / 4)).press(each("t", "7c", "?"))
+test "a screen of any size can be drawn, and says that the model is simplified if two words fit" (
+  columns: u8,
+  rows: u8,
+) {
+  keys = each("t", "7c", "?", "?{page_down}")
+  screen = Stand.new((Int(columns), Int(rows) / 4)).press(keys)
+  expect screen.contains("Simplified model") or columns < 16 or rows / 4 == 0
+}
+
+test "small screens say that the model is simplified, with help open or closed" {
+  size = (each(16, 17, 20, 60, 79), each(1, 2, 3, 20, 23))
+  expect Stand.new(size).press(each("", "?", "?{page_down}")).contains("Simplified model")
 }
