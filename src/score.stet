@@ -1,6 +1,6 @@
 // How far a wheel is from perfect, as one number that covers all four measurements.
 import ./inspection { hop_tolerance, offset_tolerance, tension_tolerance, wobble_tolerance }
-import ./wheel { Spoke, Wheel, all_spokes, perfect_tension }
+import ./wheel { Spoke, Wheel, all_spokes, largest_reading, perfect_tension, spoke_count }
 
 // A weight scales a reading so that its tolerance comes to 3,000. Tension's comes to twice that. If
 // it didn't, the wobble from one turn could outweigh its tension, and the coach would have no
@@ -15,6 +15,8 @@ pub table Measure | tolerance: Int    | weight: Int {
 // So a wobble that's right at its tolerance costs 10 points at each spoke.
 pub const squares_per_point = 900_000
 
+const largest_square = 900 * largest_reading * largest_reading
+
 // How far a measurement at one spoke is from perfect.
 pub fn deviation(wheel: Wheel, measure: Measure, at: Spoke) -> Int {
   match measure {
@@ -25,17 +27,74 @@ pub fn deviation(wheel: Wheel, measure: Measure, at: Spoke) -> Int {
   }
 }
 
+pub spec fn square(number: Int) -> Int {
+  opaque
+
+  claim result >= 0
+
+  number * number
+}
+
+// A measurement at one spoke as README.md describes it, which is as a share of its tolerance, with
+// tension's doubled. It's in 3,000ths, which makes every share a whole number.
+pub spec fn share(wheel: Wheel, measure: Measure, at: Spoke) -> Int {
+  opaque
+
+  match measure {
+    :wobble => wheel.wobble(at) * 3000 / 300
+    :hop => wheel.hop(at) * 3000 / 300
+    :centering => wheel.offset() * 3000 / 500
+    :tension => 2 * (wheel.tension(at) - 1000) * 3000 / 200
+  }
+}
+
+// What one measurement adds to the error, before that's scaled and rounded.
+pub spec fn error_part(wheel: Wheel, measure: Measure) -> Int {
+  all_spokes.sum(at => square(share(wheel, measure, at)))
+}
+
+pub spec fn exact_error(wheel: Wheel) -> Int {
+  error_part(wheel, :wobble)
+    + error_part(wheel, :hop)
+    + error_part(wheel, :centering)
+    + error_part(wheel, :tension)
+}
+
 // Adds up the squares of one measurement's weighted deviations, after forgiving `allowance` of
 // each.
-pub fn squares(wheel: Wheel, measure: Measure, allowance: Int = 0) -> Int {
-  all_spokes.sum(at => {
-    weighted = max(deviation(wheel, measure, at).abs() - allowance, 0) * measure.weight
-    weighted * weighted
-  })
+pub fn squares(wheel: Wheel, measure: Measure, allowance: Size = 0) -> Int {
+  claim if allowance == 0 { result == error_part(wheel, measure) }
+  claim 0 <= result <= spoke_count * largest_square
+  claim never panics
+
+  proof if allowance == 0 {
+    sum_same(
+      all_spokes,
+      at => weighted_square(wheel, measure, at, allowance),
+      at => square(share(wheel, measure, at)),
+    )
+  }
+
+  all_spokes.sum(at => weighted_square(wheel, measure, at, allowance))
+}
+
+fn weighted_square(wheel: Wheel, measure: Measure, at: Spoke, allowance: Size) -> Int {
+  claim if allowance == 0 { result == square(share(wheel, measure, at)) }
+  claim 0 <= result <= largest_square
+  claim never panics
+
+  weighted = max(deviation(wheel, measure, at).abs() - allowance, 0) * measure.weight
+  prove 0 <= weighted <= 30 * largest_reading
+  weighted * weighted
 }
 
 // The error that the screen shows, in points.
 pub fn error(wheel: Wheel) -> Int {
+  // **The error.** It's ten times the sum of the squares of all the shares, rounded down.
+  claim result == 10 * exact_error(wheel) / (3000 * 3000)
+  claim result >= 0
+  claim never panics
+
   Measure.all.sum(measure => squares(wheel, measure)) / squares_per_point
 }
 

@@ -20,6 +20,9 @@ pub type Microns = Int
 // Tension, in thousandths of what the spoke should have.
 pub type Permille = Int
 
+// No reading comes near this, which shows that the error can't overflow.
+pub const largest_reading = 1_000_000
+
 pub const perfect_tension = 1000
 
 pub type Side = left | right
@@ -72,6 +75,8 @@ fn distance(a: Spoke, b: Spoke) -> Distance {
 }
 
 fn wobble_per_turn(hub: Hub, spoke: Spoke, at: Spoke) -> Microns {
+  claim result.abs() <= 1000
+
   leverage(hub, side_of(spoke)) * Int(wobble_pattern[distance(at, spoke)])
 }
 
@@ -107,16 +112,25 @@ pub fn Wheel.turned(self, turn: Turn) -> Wheel? {
 
 // How far the rim at a spoke is to the left of the rim's own middle.
 pub fn Wheel.wobble(self, at: Spoke) -> Microns {
+  claim result.abs() <= largest_reading
+  claim never panics
+
   all_spokes.sum(spoke => @nipples[spoke] * wobble_per_turn(@hub, spoke, at))
 }
 
 // How much further from the hub the rim is at a spoke than it is on average.
 pub fn Wheel.hop(self, at: Spoke) -> Microns {
+  claim result.abs() <= largest_reading
+  claim never panics
+
   all_spokes.sum(spoke => @nipples[spoke] * hop_per_turn(spoke, at))
 }
 
 // How far the rim's middle is to the left of the hub's.
 pub fn Wheel.offset(self) -> Microns {
+  claim result.abs() <= largest_reading
+  claim never panics
+
   all_spokes.sum(spoke => @nipples[spoke] * offset_per_turn(@hub, spoke))
 }
 
