@@ -18,6 +18,7 @@
 - The verdict is always on show, and follows each turn. Any spoke under 80% is called dangerously slack.
 - Lengths and percentages are rounded away from perfect, so a reading that fails never looks as if it passes.
 - Of the turns that lower the error, the coach prefers one that doesn't loosen a slack spoke or tighten an overtight one, and then the one that leaves least out of tolerance.
+- Advice is "mainly for" a measurement whose part of the error falls. Of those, it's the one that comes furthest toward its tolerance, or else the one whose part falls most.
 - Advice stays on the screen until a spoke is turned or a lesson is opened.
 - Every lesson is open from the start, and always begins with the same wheel. Each keeps its wheel until it's restarted, and has a check mark while that passes. Nothing is saved after quitting.
 - A trace's scale widens when a reading needs the room, and is never narrower than at the start of the lesson.

@@ -23,10 +23,7 @@ pub type App {
   pub readonly is_help_open: Bool = false,
 }
   // **Advice is never stale.** What's on show is a turn that improves the wheel in the stand.
-  claim if @message is :advice(advice) {
-    @wheel().turned(advice.turn) == some(advice.outcome)
-      and score.error(advice.outcome) < score.error(@wheel())
-  }
+  claim if @message is :advice(advice) { advice.helps(@wheel()) }
 
 pub fn App.new() -> App { App {} }
 

@@ -1,7 +1,7 @@
 // The coach. It tries every quarter turn on a copy of the wheel, and goes by what the gauges would
 // read, so it knows nothing that the apprentice couldn't find out.
 import ./inspection { is_overtight, is_slack, passes }
-import ./score { Measure, error, excess, squares }
+import ./score { Measure, described_error, error, error_part, exact_error, excess, squares }
 import ./wheel { Direction, Turn, Wheel, spoke_count }
 
 pub data Advice {
@@ -10,12 +10,15 @@ pub data Advice {
   outcome: Wheel,
 }
 
+// The turn can be made, and it lowers the error.
+pub spec fn Advice.helps(self, wheel: Wheel) -> Bool {
+  wheel.turned(@turn) == some(@outcome) and described_error(@outcome) < described_error(wheel)
+}
+
 // Returns a quarter turn that lowers the error, or none if the wheel needs no more work.
 pub fn advise(wheel: Wheel) -> Advice? {
-  // **Advice helps.** The turn can be made, and it lowers the error.
-  claim if result is some(advice) {
-    wheel.turned(advice.turn) == some(advice.outcome) and error(advice.outcome) < error(wheel)
-  }
+  // **Advice helps.**
+  claim if result is some(advice) { advice.helps(wheel) }
 
   // The coach never spoils a finished wheel, and never calls a failing one finished.
   claim (result is none) == passes(wheel)
@@ -40,9 +43,7 @@ fn is_risky(wheel: Wheel, turn: Turn) -> Bool {
 }
 
 fn helpful_turns(wheel: Wheel) -> List<Advice> {
-  claim every advice in result {
-    wheel.turned(advice.turn) == some(advice.outcome) and error(advice.outcome) < error(wheel)
-  }
+  claim every advice in result { advice.helps(wheel) }
 
   present_error = error(wheel)
   var helpful = List<Advice>()
@@ -58,11 +59,28 @@ fn helpful_turns(wheel: Wheel) -> List<Advice> {
   helpful
 }
 
-// Returns the measurement that gains most from the advice.
+// Returns the measurement that the advice is mainly for. Of those whose part of the error falls,
+// it's the one that comes furthest toward its tolerance, or else the one whose part falls most.
 pub fn Advice.main_benefit(self, wheel: Wheel) -> Measure {
-  Measure.all.max_by(measure => {
-    out_of_tolerance =
-      squares(wheel, measure, measure.tolerance) - squares(@outcome, measure, measure.tolerance)
-    (out_of_tolerance, squares(wheel, measure) - squares(@outcome, measure))
-  }) else panic("there are measures")
+  proved require @helps(wheel)
+
+  // **The named measurement gains.**
+  claim error_part(@outcome, result) < error_part(wheel, result)
+  claim never panics
+
+  gaining = Measure.all.filter(measure => @gain(wheel, measure) > 0)
+  prove any measure in Measure.all { @gain(wheel, measure) > 0 } by {
+    prove exact_error(@outcome) < exact_error(wheel)
+    prove @gain(wheel, :wobble) > 0
+      or @gain(wheel, :hop) > 0
+      or @gain(wheel, :centering) > 0
+      or @gain(wheel, :tension) > 0
+  }
+
+  gaining.max_by(measure => (@gain(wheel, measure, measure.tolerance), @gain(wheel, measure)))
+    else panic("the error falls, so one of its parts does")
+}
+
+fn Advice.gain(self, wheel: Wheel, measure: Measure, allowance: Size = 0) -> Int {
+  squares(wheel, measure, allowance) - squares(@outcome, measure, allowance)
 }

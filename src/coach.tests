@@ -4,9 +4,11 @@ import ./wheel { Hub, Nipple, Spoke }
 
 // Asks for advice, and checks it against the wheel itself. Returns none if there's no advice.
 fn follow_once(wheel: Wheel) -> Wheel? {
-  turn = (try advise(wheel)).turn
+  advice = try advise(wheel)
+  turn = advice.turn
   after = wheel.turned(turn) else panic("the nipple can't be turned")
   expect error(after) < error(wheel)
+  expect squares(after, advice.main_benefit(wheel)) < squares(wheel, advice.main_benefit(wheel))
 
   // The coach doesn't make a dangerous spoke more dangerous by turning it.
   if turn.direction is :loosen { expect wheel.tension(turn.spoke) >= 800 }
@@ -42,6 +44,19 @@ test "the coach says which measurement its advice is for" {
   var bent = Wheel { hub: :front }
   (bent.nipples[4], bent.nipples[5], bent.nipples[6]) = (2, -2, 2)
   expect advise(bent).map(advice => advice.main_benefit(bent)) == some(:wobble)
+}
+
+test "the coach doesn't name a measurement that's worse as a whole, for one reading that's better" {
+  var wheel = Wheel { hub: :rear }
+  for (spoke, nipple) in [(20, 3), (22, 1), (23, 3), (26, 3), (27, -1)] {
+    wheel.nipples[spoke] = Nipple(nipple)
+  }
+
+  // This turn eases an overtight neighbor, but takes its own spoke further from its target.
+  advice = try advise(wheel)
+  expect advice.turn == Turn { spoke: 24, direction: :loosen }
+  expect squares(advice.outcome, :tension) > squares(wheel, :tension)
+  expect advice.main_benefit(wheel) == :wobble
 }
 
 test "advice on any wheel is safe and lowers the error" (wheel: Wheel) {

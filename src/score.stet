@@ -60,6 +60,9 @@ pub spec fn exact_error(wheel: Wheel) -> Int {
     + error_part(wheel, :tension)
 }
 
+// Ten times the sum of the squares of all the shares, rounded down.
+pub spec fn described_error(wheel: Wheel) -> Int { 10 * exact_error(wheel) / (3000 * 3000) }
+
 // Adds up the squares of one measurement's weighted deviations, after forgiving `allowance` of
 // each.
 pub fn squares(wheel: Wheel, measure: Measure, allowance: Size = 0) -> Int {
@@ -90,8 +93,8 @@ fn weighted_square(wheel: Wheel, measure: Measure, at: Spoke, allowance: Size) -
 
 // The error that the screen shows, in points.
 pub fn error(wheel: Wheel) -> Int {
-  // **The error.** It's ten times the sum of the squares of all the shares, rounded down.
-  claim result == 10 * exact_error(wheel) / (3000 * 3000)
+  // **The error** is the one that README.md describes.
+  claim result == described_error(wheel)
   claim result >= 0
   claim never panics
 

@@ -1,5 +1,5 @@
 // Works out the error from the README's description, in floating point.
-fn described_error(wheel: Wheel) -> F64 {
+fn error_in_floats(wheel: Wheel) -> F64 {
   var total = 0.0
   for at in 0..32 {
     total += (F64(wheel.wobble(at)) / 300.0).powi(2)
@@ -12,7 +12,7 @@ fn described_error(wheel: Wheel) -> F64 {
 }
 
 test "the error is as described, rounded down" (wheel: Wheel) {
-  expect -0.001 < described_error(wheel) - F64(error(wheel)) < 1.0
+  expect -0.001 < error_in_floats(wheel) - F64(error(wheel)) < 1.0
 }
 
 test "a perfect wheel has no error, and a single quarter turn shows" {

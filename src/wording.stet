@@ -98,6 +98,8 @@ pub fn message(app: App) -> Text {
 pub fn error_text(wheel: Wheel) -> Text { score.error(wheel).with_commas() }
 
 fn advice_text(app: App, advice: Advice) -> Text {
+  proved require app.message == :advice(advice)
+
   (wheel, turn) = (app.wheel(), advice.turn)
   key = if turn.direction is :tighten { "t" } else { "l" }
 
