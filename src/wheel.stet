@@ -74,16 +74,25 @@ fn distance(a: Spoke, b: Spoke) -> Distance {
   min(gap, spoke_count - gap)
 }
 
-fn wobble_per_turn(hub: Hub, spoke: Spoke, at: Spoke) -> Microns {
+pub fn wobble_per_turn(hub: Hub, spoke: Spoke, at: Spoke) -> Microns {
   claim result.abs() <= 1000
 
   leverage(hub, side_of(spoke)) * Int(wobble_pattern[distance(at, spoke)])
 }
 
-fn hop_per_turn(spoke: Spoke, at: Spoke) -> Microns { hop_pattern[distance(at, spoke)] }
+pub fn hop_per_turn(spoke: Spoke, at: Spoke) -> Microns { hop_pattern[distance(at, spoke)] }
 
-fn offset_per_turn(hub: Hub, spoke: Spoke) -> Microns {
+pub fn offset_per_turn(hub: Hub, spoke: Spoke) -> Microns {
   leverage(hub, side_of(spoke)) * shift_per_turn
+}
+
+pub fn tension_per_turn(spoke: Spoke, at: Spoke) -> Permille {
+  match distance(at, spoke) {
+    0 => own_tension_per_turn
+    1 => neighbor_tension_per_turn
+    2 => -neighbor_tension_per_turn
+    else => 0
+  }
 }
 
 pub table Direction | step: Int {
@@ -142,6 +151,39 @@ pub fn Wheel.tension(self, spoke: Spoke) -> Permille {
   perfect_tension
     + @nipples[spoke] * own_tension_per_turn
     + (other_side - same_side) * neighbor_tension_per_turn
+}
+
+// A tension adds up the effects of all the nipples, just as the other readings do.
+pub proof fn tension_is_linear(wheel: Wheel, at: Spoke) {
+  claim wheel.tension(at) - perfect_tension
+    == all_spokes.sum(spoke => wheel.nipples[spoke] * tension_per_turn(spoke, at))
+
+  prove every spoke in all_spokes {
+    wheel.nipples[spoke] * tension_per_turn(spoke, at)
+      == own_tension_per_turn * nipple_if(wheel, at, spoke)
+        + neighbor_tension_per_turn * nipple_if(wheel, spoke_after(at, -1), spoke)
+        + neighbor_tension_per_turn * nipple_if(wheel, spoke_after(at, 1), spoke)
+        - neighbor_tension_per_turn * nipple_if(wheel, spoke_after(at, -2), spoke)
+        - neighbor_tension_per_turn * nipple_if(wheel, spoke_after(at, 2), spoke)
+  }
+
+  one_nipple_counts(wheel, at)
+  one_nipple_counts(wheel, spoke_after(at, -1))
+  one_nipple_counts(wheel, spoke_after(at, 1))
+  one_nipple_counts(wheel, spoke_after(at, -2))
+  one_nipple_counts(wheel, spoke_after(at, 2))
+}
+
+spec fn nipple_if(wheel: Wheel, chosen: Spoke, spoke: Spoke) -> Int {
+  opaque
+
+  if spoke == chosen { wheel.nipples[spoke] } else { 0 }
+}
+
+proof fn one_nipple_counts(wheel: Wheel, chosen: Spoke) {
+  claim all_spokes.sum(spoke => nipple_if(wheel, chosen, spoke)) == wheel.nipples[chosen]
+
+  sum_differs_at(all_spokes, chosen, spoke => nipple_if(wheel, chosen, spoke), _ => 0)
 }
 
 // **Turning back.** A turn can always be taken back, and that gives the very same wheel.
