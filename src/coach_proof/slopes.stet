@@ -16,8 +16,15 @@ pub spec fn effect(hub: Hub, measure: Measure, at: Spoke, spoke: Spoke) -> Int {
   measure.weight * per_turn(hub, measure, at, spoke)
 }
 
-// What it adds to the reading there.
-pub fn per_turn(hub: Hub, measure: Measure, at: Spoke, spoke: Spoke) -> Int {
+// The same, for code.
+pub fn effect_of(hub: Hub, measure: Measure, at: Spoke, spoke: Spoke) -> Int {
+  claim result == effect(hub, measure, at, spoke)
+
+  measure.weight * per_turn(hub, measure, at, spoke)
+}
+
+// What the turn adds to the reading there.
+fn per_turn(hub: Hub, measure: Measure, at: Spoke, spoke: Spoke) -> Int {
   match measure {
     :wobble => wobble_per_turn(hub, spoke, at)
     :hop => hop_per_turn(spoke, at)
