@@ -56,21 +56,42 @@ pub spec fn Certificate.has_root_at(self, a: Spoke, b: Spoke) -> Bool {
 }
 
 pub spec fn Certificate.holds_for(self, hub: Hub) -> Bool {
-  (every measure in Measure.all {
-    every at in all_spokes { is_bounded(hub, @mix(measure, at), measure, at) }
-  })
-    and every a in all_spokes {
-      every b in all_spokes { @has_root_at(a, b) }
-    }
+  (every measure in Measure.all { @bounds_all(hub, measure) })
+    and every a in all_spokes { @has_root_for(a) }
+}
+
+pub spec fn Certificate.bounds_all(self, hub: Hub, measure: Measure) -> Bool {
+  opaque
+
+  every at in all_spokes { is_bounded(hub, @mix(measure, at), measure, at) }
+}
+
+pub spec fn Certificate.has_root_for(self, a: Spoke) -> Bool {
+  opaque
+
+  every b in all_spokes { @has_root_at(a, b) }
 }
 
 pub fn Certificate.is_valid(self, hub: Hub) -> Bool {
-  claim result == @holds_for(hub)
+  claim if result { @holds_for(hub) }
 
   couplings = coupling_matrix(hub)
-  Measure.all.all(measure => {
-    all_spokes.all(at => check_bound(hub, couplings, @mix(measure, at), measure, at))
-  }) and all_spokes.all(a => all_spokes.all(b => @check_root(a, b)))
+  Measure.all.all(measure => @check_bounds(hub, couplings, measure))
+    and all_spokes.all(a => @check_roots(a))
+}
+
+fn Certificate.check_bounds(self, hub: Hub, couplings: Matrix, measure: Measure) -> Bool {
+  proved require are_couplings(hub, couplings)
+
+  claim if result { @bounds_all(hub, measure) }
+
+  all_spokes.all(at => check_bound(hub, couplings, @mix(measure, at), measure, at))
+}
+
+fn Certificate.check_roots(self, a: Spoke) -> Bool {
+  claim if result { @has_root_for(a) }
+
+  all_spokes.all(b => @check_root(a, b))
 }
 
 fn check_bound(hub: Hub, couplings: Matrix, mix: Row, measure: Measure, at: Spoke) -> Bool {

@@ -210,3 +210,12 @@ proof fn share_after_turn(before: Wheel, after: Wheel, turn: Turn, measure: Meas
     spoke => effect(after.hub, measure, at, spoke) * after.nipples[spoke],
   )
 }
+
+pub proof fn own_coupling_is_not_negative(hub: Hub, spoke: Spoke) {
+  claim coupling(hub, spoke, spoke) >= 0
+
+  sums.squares_are_not_negative(all_spokes, at => effect(hub, :wobble, at, spoke))
+  sums.squares_are_not_negative(all_spokes, at => effect(hub, :hop, at, spoke))
+  sums.squares_are_not_negative(all_spokes, at => effect(hub, :centering, at, spoke))
+  sums.squares_are_not_negative(all_spokes, at => effect(hub, :tension, at, spoke))
+}
