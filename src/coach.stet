@@ -1,5 +1,6 @@
 // The coach. It tries every quarter turn on a copy of the wheel, and goes by what the gauges would
 // read, so it knows nothing that the apprentice couldn't find out.
+import ./coach_proof/never_stuck { has_no_good_turn, is_good_turn }
 import ./inspection { is_overtight, is_slack, passes }
 import ./score { Measure, described_error, error, error_part, exact_error, excess, squares }
 import ./wheel { Direction, Turn, Wheel, spoke_count }
@@ -20,18 +21,42 @@ pub fn advise(wheel: Wheel) -> Advice? {
   // **Advice helps.**
   claim if result is some(advice) { advice.helps(wheel) }
 
-  // The coach never spoils a finished wheel, and never calls a failing one finished.
+  // **Advice is safe.** It never loosens a slack spoke, or tightens an overtight one.
+  claim if result is some(advice) {
+    match advice.turn.direction {
+      :loosen => wheel.tension(advice.turn.spoke) >= 800
+      :tighten => wheel.tension(advice.turn.spoke) <= 1200
+    }
+  }
+
+  // **Never stuck.** The coach leaves a finished wheel alone, and has advice for every other.
   claim (result is none) == passes(wheel)
+  claim never panics
+  claim terminates
 
   if passes(wheel) { return none }
 
-  // Safety comes first, and then what's out of tolerance, so that the coach doesn't polish a trace
-  // that already passes.
-  best = helpful_turns(wheel).min_by(advice => {
-    (is_risky(wheel, advice.turn), excess(advice.outcome), error(advice.outcome))
-  })
+  helpful = helpful_turns(wheel)
+  proof if helpful.is_empty() { never_stuck.wheel_with_no_good_turn_passes(wheel) }
 
-  best else panic("some turn helps every failing wheel, as coach.tests works out")
+  // What's out of tolerance comes first, so that the coach doesn't polish a trace that passes.
+  helpful.min_by(advice => (excess(advice.outcome), error(advice.outcome)))
+}
+
+// **Following the coach ends in a pass,** from any wheel. Returns the wheel that it ends with.
+pub fn after_all_advice(start: Wheel) -> Wheel {
+  claim passes(result)
+  claim never panics
+  claim terminates
+
+  var wheel = start
+  while advise(wheel) is some(advice) {
+    decreases described_error(wheel)
+
+    wheel = advice.outcome
+  }
+
+  wheel
 }
 
 // Such a turn can straighten the rim, but it's a bad habit to teach.
@@ -42,17 +67,38 @@ fn is_risky(wheel: Wheel, turn: Turn) -> Bool {
   }
 }
 
+// Returns advice to make this turn, if it's safe and it lowers the error.
+fn try_turn(wheel: Wheel, turn: Turn, present_error: Int) -> Advice? {
+  proved require present_error == described_error(wheel)
+
+  claim (result is not none) == is_good_turn(wheel, turn)
+  claim if result is some(advice) { advice.turn == turn and advice.helps(wheel) }
+
+  if is_risky(wheel, turn) { return none }
+  outcome = try wheel.turned(turn)
+  if error(outcome) < present_error { Advice { turn, outcome } } else { none }
+}
+
 fn helpful_turns(wheel: Wheel) -> List<Advice> {
-  claim every advice in result { advice.helps(wheel) }
+  claim every advice in result { advice.helps(wheel) and not is_risky(wheel, advice.turn) }
+  claim if result.is_empty() { has_no_good_turn(wheel) }
 
   present_error = error(wheel)
   var helpful = List<Advice>()
   for spoke in 0..spoke_count {
-    for direction in Direction.all {
-      turn = Turn { spoke, direction }
-      if wheel.turned(turn) is some(outcome) and error(outcome) < present_error {
-        helpful.push(Advice { turn, outcome })
+    invariant if helpful.is_empty() {
+      every done in 0..spoke {
+        not is_good_turn(wheel, Turn { spoke: done, direction: :tighten })
+          and not is_good_turn(wheel, Turn { spoke: done, direction: :loosen })
       }
+    }
+
+    if try_turn(wheel, Turn { spoke, direction: :tighten }, present_error) is some(advice) {
+      helpful.push(advice)
+    }
+
+    if try_turn(wheel, Turn { spoke, direction: :loosen }, present_error) is some(advice) {
+      helpful.push(advice)
     }
   }
 

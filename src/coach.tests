@@ -81,7 +81,14 @@ test "the coach trues a wheel that was turned at random" {
   expect passes(follow_to_the_end(wheel))
 }
 
-// The rest of this file shows that the coach can't get stuck on any of a hub's 19^32 wheels.
+test "taking all the advice on one loose spoke tightens it until the wheel passes" {
+  var loose = Wheel { hub: :front }, mended = Wheel { hub: :front }
+  (loose.nipples[9], mended.nipples[9]) = (-8, -3)
+  expect after_all_advice(loose) == mended
+}
+
+// coach_proof/ proves that the coach can't get stuck. The rest of this file checks that by another
+// route, which shares no code with the proof, and asks for a margin.
 //
 // The weighted readings are A x, where x is the nipples. So their squares add up to x Q x, where
 // Q = A'A, and a quarter turn of spoke j changes that sum by Q[j][j] plus or minus 2 g[j], where

@@ -4,7 +4,7 @@ import ./wheel { Spoke, Wheel, all_spokes, largest_reading, perfect_tension, spo
 
 // A weight scales a reading so that its tolerance comes to 3,000. Tension's comes to twice that. If
 // it didn't, the wobble from one turn could outweigh its tension, and the coach would have no
-// advice for some slack wheels. coach.tests checks that for any change to these numbers.
+// advice for some slack wheels. The build checks that for any change to these numbers.
 pub table Measure | tolerance: Int    | weight: Int {
   wobble          | wobble_tolerance  | 10
   hop             | hop_tolerance     | 10
