@@ -1,6 +1,7 @@
 // The state of the truing stand, and what the apprentice can do to it. This module knows nothing
 // about the screen.
 import ./coach { Advice }
+import ./inspection { passes }
 import ./lessons { Lesson }
 import ./rotation { Rotation }
 import ./score
@@ -25,6 +26,20 @@ pub type App {
   // **Advice is never stale.** What's on show is a turn that improves the wheel in the stand.
   claim if @message is :advice(advice) { advice.helps(@wheel()) }
 
+  // The coach only calls a wheel finished while it passes, and only praises a turn that helped.
+  claim if @message is :no_advice_needed { passes(@wheel()) }
+  claim if @message is :advice_followed(before) { score.described_error(@wheel()) < before }
+
+  // **Only a turn or a restart changes a wheel,** and only the one that's in the stand.
+  claim every method except [turn, restart_lesson] {
+    every lesson: Lesson { @wheel_for(lesson) == (old self).wheel_for(lesson) }
+  }
+  claim every method {
+    every lesson: Lesson {
+      if lesson != old @lesson { @wheel_for(lesson) == (old self).wheel_for(lesson) }
+    }
+  }
+
 pub fn App.new() -> App { App {} }
 
 pub fn App.wheel_for(self, lesson: Lesson) -> Wheel {
@@ -39,6 +54,8 @@ pub fn App.open(edit self, lesson: Lesson) {
 }
 
 pub fn App.restart_lesson(edit self) {
+  claim @lesson == old @lesson and @wheel() == @lesson.starting_wheel()
+
   @open(@lesson)
   _ = @worked_on.swap_remove(@lesson)
 }
@@ -73,6 +90,7 @@ pub fn App.turn(edit self, direction: Direction) {
 // The coach brings the spoke to the gauge, but leaves the turn to the apprentice.
 pub fn App.ask_coach(edit self) {
   claim @wheel() == (old self).wheel()
+  claim if passes(@wheel()) { @message is :no_advice_needed } else { @message is :advice(_) }
   claim if @message is :advice(advice) {
     @rotation.spoke == advice.turn.spoke and not @rotation.is_spinning
   }

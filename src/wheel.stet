@@ -70,6 +70,8 @@ const neighbor_tension_per_turn = 8
 type Distance = Int where 0 <= it <= spoke_count / 2
 
 fn distance(a: Spoke, b: Spoke) -> Distance {
+  claim (a + result) % spoke_count == b or (b + result) % spoke_count == a
+
   gap = (a - b).abs()
   min(gap, spoke_count - gap)
 }
