@@ -2,13 +2,30 @@
 import extra/term_ui as ui
 import extra/tui { Frame }
 import ./app { App }
+import ./lessons { Lesson }
 import ./view
+import ./wheel { Nipple, Spoke }
+
+pub fn name_of(spoke: Spoke) -> Text { "{if spoke % 2 == 0 { "L" } else { "R" }}{spoke + 1}" }
 
 pub data Stand { app: App, session: ui.Session }
 
 pub fn Stand.new(size: (Int, Int) = (80, 24)) -> Stand {
   var stand = Stand { app: App.new(), session: ui.Session.new(size) }
   _ = stand.frame()
+  stand
+}
+
+// Opens a lesson, and goes once around its wheel to turn each nipple to its position.
+pub fn Stand.holding(lesson: Lesson, nipples: [Nipple], size: (Int, Int) = (80, 24)) -> Stand {
+  var stand = Stand.new(size)
+  stand.app.open(lesson)
+  for spoke, nipple in nipples {
+    while stand.app.wheel().nipples[spoke] < nipple { stand.app.turn(:tighten) }
+    while stand.app.wheel().nipples[spoke] > nipple { stand.app.turn(:loosen) }
+    stand.app.move_by(1)
+  }
+
   stand
 }
 

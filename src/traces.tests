@@ -1,9 +1,8 @@
 // These tests read the dots back off the whole screen, as an apprentice would: they find a trace by
 // its heading, and a spoke by its name. They use none of the drawing code to say what's right.
-import arrays
-import extra/tui { Frame }
+import extra/tui { Color, Frame }
 import ./lessons { Lesson }
-import ./stand { Stand }
+import ./stand { Stand, name_of }
 import ./wheel { Nipple, Spoke }
 
 // One braille dot, counted from the top left of its trace.
@@ -46,7 +45,7 @@ fn row_starting(frame: Frame, words: Str) -> Int {
 fn column_named(frame: Frame, spoke: Spoke) -> Int {
   row = row_starting(frame, "Gauge at") - 2 + spoke % 2
   names = frame.text().lines()[row].pad_end(frame.columns).repeat(2)
-  name = "{if spoke % 2 == 0 { "L" } else { "R" }}{spoke + 1} "
+  name = "{name_of(spoke)} "
   ((names.find_bytes(name) else panic("{name}isn't named")) + 1) % frame.columns
 }
 
@@ -108,7 +107,8 @@ fn expect_bar(dots: [Dot], scale: Scale, shown: Expected, spoke: Spoke, column: 
   (bar, value) = (dots.filter(dot => dot.x / 2 == column), shown.values[spoke])
   expect bar.any(dot => scale.shows(dot, 0)) and bar.any(dot => scale.shows(dot, value))
   expect bar.all(dot => scale.is_among(dot, [0, value]))
-  expect bar.all(dot => (dot.style.color == :red) == shown.is_out(spoke))
+  color: Color = if shown.is_out(spoke) { :red } else if spoke % 2 == 0 { :cyan } else { :magenta }
+  expect bar.all(dot => dot.style.color == color)
 }
 
 // A name is in the nearest column to its spoke, so the spoke may be one dot to either side.
@@ -157,16 +157,6 @@ fn expect_traces(edit stand: Stand) {
   for panel in Panel.all { expect_trace(frame, panel, stand.app) }
 }
 
-// Goes once around the wheel in the stand, and turns each nipple to its position.
-fn Stand.set_nipples(edit self, nipples: [Nipple; 32]) {
-  for _ in 0..32 {
-    spoke = @app.rotation.spoke
-    while @app.wheel().nipples[spoke] < nipples[spoke] { @app.turn(:tighten) }
-    while @app.wheel().nipples[spoke] > nipples[spoke] { @app.turn(:loosen) }
-    @app.move_by(1)
-  }
-}
-
 test "in each lesson, every trace shows each spoke's reading above its name, as the wheel spins" {
   var stand = Stand.new(each((80, 24), (131, 50)))
   _ = stand.press("{each(1..=7)}")
@@ -181,21 +171,22 @@ test "the traces show the wheel in the stand, however it's been turned and where
   ticks: u8,
   extra_columns: u8,
 ) {
-  var stand = Stand.new((64 + extra_columns % 70, 40))
-  stand.app.open(lesson)
-  stand.set_nipples(nipples)
+  var stand = Stand.holding(lesson, nipples, (64 + extra_columns % 70, 40))
   stand.app.spin_or_stop()
   for _ in 0..ticks { stand.app.tick() }
   expect_traces(edit stand)
 }
 
-test "the gauge's line is above the name of the spoke that a key would turn" (spoke: Spoke) {
-  var stand = Stand.new()
+test "the gauge's line is above the marked name of the spoke that a key would turn" (spoke: Spoke) {
+  var stand = Stand.new(each((56, 18), (80, 24)))
   stand.app.move_by(i8(spoke))
   for _ in 0..8 { stand.app.tick() }
   frame = stand.frame()
   gauges = frame.text().lines().filter_map(line => line.char_list().find('│'))
   expect not gauges.is_empty() and gauges.all(column => column == column_named(frame, spoke))
+
+  names = frame.runs()[row_starting(frame, "Gauge at") - 2..].first_items(2).flat_map(row => row)
+  expect names.filter(run => run.style.reverse).map(run => run.text) == [name_of(spoke)]
 }
 
 test "both edges of each allowed band are drawn" {
@@ -235,9 +226,7 @@ test "each heading has the mark and the worst reading of its own measurement" (
   lesson: Lesson,
   nipples: [Slightly; 32],
 ) {
-  var stand = Stand.new((120, 24))
-  stand.app.open(lesson)
-  stand.set_nipples(arrays.map(nipples, nipple => Nipple(nipple)))
+  var stand = Stand.holding(lesson, nipples.map(nipple => Nipple(nipple)), (120, 24))
   (screen, wheel) = (stand.press(""), stand.app.wheel())
   expect_worst(status_after(screen, "Wobble ↑left"), all_spokes.map(at => wheel.wobble(at)))
   expect_worst(status_after(screen, "Hop ↑high"), all_spokes.map(at => wheel.hop(at)))

@@ -1,4 +1,6 @@
-import ./stand { Stand }
+import ./stand { Stand, name_of }
+import ./wheel { Nipple, Spoke }
+import ./score
 
 const left = "\x1b[D"
 const right = "\x1b[C"
@@ -154,6 +156,62 @@ test "an apprentice who does just what the screen says passes every lesson" {
 
   expect screen.starts_with(" ✓ ".repeat(7))
   expect stand.press("1").contains("You've finished your apprenticeship!")
+}
+
+test "on any wheel, the advice says which turn its key will make, and what that will do" (
+  lesson: Lesson,
+  nipples: [Nipple; 32],
+) {
+  var stand = Stand.holding(lesson, nipples)
+  (before, screen) = (stand.app.wheel(), stand.press("c"))
+  :advice(advice) = copy stand.app.message else {
+    expect screen.contains(" PASS ") and screen.contains("nothing that you have to turn")
+    return
+  }
+
+  (word, key) = if advice.turn.direction is :tighten { ("tighten", "t") } else { ("loosen", "l") }
+  followed = stand.press(key)
+  expect before.turned(advice.turn) == some(stand.app.wheel())
+  (from, to) = (shown_error(screen), shown_error(followed))
+  expect (from, to) == (score.error(before), score.error(stand.app.wheel()))
+  expect screen.contains(
+    "Coach: {word} {name_of(advice.turn.spoke)} a quarter turn, "
+      + "mainly for the {advice.main_benefit(before).name}.\n"
+      + "Press {key}, and the error will fall from {from.with_commas()} to {to.with_commas()}."
+  )
+}
+
+test "the gauge's line of readings is for the spoke that it names" (
+  nipples: [Nipple; 32],
+  spoke: Spoke,
+) {
+  var stand = Stand.holding(:off_center, nipples, (100, 24))
+  screen = stand.press(right.repeat(spoke))
+  reading = wording.gauge_reading(stand.app.wheel(), spoke)
+  expect screen.contains("Gauge at {name_of(spoke).pad_end(3)}  {reading}\n")
+}
+
+test "only a wheel that passes gets a check mark, or is called ready to ride" {
+  // These pass, and then fail for just one reason each.
+  (is_passing, run) = each(
+    (true, [Nipple(3); 32]),
+    (false, [Nipple(4); 32]),
+    (false, [Nipple(-4); 32]),
+    (false, Lesson.wobble.starting_wheel().nipples),
+    (false, Lesson.high_spot.starting_wheel().nipples),
+    (false, Lesson.off_center.starting_wheel().nipples),
+  )
+
+  var stand = Stand.holding(:tight_spoke, run)
+  screen = stand.press("")
+  expect screen.contains("ready to ride") == is_passing
+  expect screen.starts_with(" 1  {if is_passing { "✓" } else { "2" }}  3  4  5  6  7 ")
+}
+
+test "a narrow screen has every reason, even when there are five" {
+  var stand = Stand.holding(:slack, [8, 0, 8, -10, 0, -10, -10, -10], (each(40, 56, 80), 24))
+  expect inspection.faults(stand.app.wheel()).size == 5
+  expect stand.press("").words().list().join(" ").contains(wording.reasons(stand.app.wheel()))
 }
 
 test "help explains the model, and keeps keys from the wheel until it's closed" {

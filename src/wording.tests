@@ -16,6 +16,24 @@ test "the gauge gives each reading's direction, and the tension for that side of
     == "wobble 0.00 mm · hop 0.00 mm · tension 100% (80 kgf)"
 }
 
+test "the gauge's readings are those at its own spoke" {
+  var wheel = Wheel { hub: :front }
+  wheel.nipples[9] = -8
+  expect [9, 10, 25].map(spoke => gauge_reading(wheel, Spoke(spoke))) == [
+    "wobble 0.80 mm left · hop 0.40 mm high · tension 47% (47 kgf)",
+    "wobble 0.68 mm left · hop 0.35 mm high · tension 93% (93 kgf)",
+    "wobble 0.08 mm right · hop 0.08 mm low · tension 100% (100 kgf)",
+  ]
+}
+
+test "the rim is only called true when tension is all that's wrong" {
+  expect reasons(Wheel { hub: :front, nipples: [4; 32] })
+    == "32 spokes overtight, though the rim is true"
+  expect reasons(Lesson.wobble.starting_wheel()) == "wobble"
+  expect reasons(Lesson.high_spot.starting_wheel()) == "hop"
+  expect reasons(Lesson.off_center.starting_wheel()) == "off center"
+}
+
 test "a straight rim on slack spokes fails, with the reason given" {
   expect reasons(Wheel { hub: :front, nipples: [-5; 32] })
     == "32 spokes dangerously slack, though the rim is true"
@@ -26,7 +44,9 @@ test "the words give each of a wheel's faults, and no other" (wheel: Wheel) {
   slack = all_spokes.count(spoke => wheel.tension(spoke) < 800)
   expect words.starts_with("{slack} spoke") or slack == 0
   expect words.contains("dangerously slack") == (slack > 0)
-  expect words.contains("overtight") == all_spokes.any(spoke => wheel.tension(spoke) > 1200)
+  overtight = all_spokes.count(spoke => wheel.tension(spoke) > 1200)
+  expect words.contains("overtight") == (overtight > 0)
+  expect words.contains("{overtight.with_noun("spoke")} overtight") or overtight == 0
   expect words.contains("wobble") == all_spokes.any(at => wheel.wobble(at).abs() > 300)
   expect words.contains("hop") == all_spokes.any(at => wheel.hop(at).abs() > 300)
   expect words.contains("off center") == (wheel.offset().abs() > 500)
