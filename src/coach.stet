@@ -2,7 +2,7 @@
 // read, so it knows nothing that the apprentice couldn't find out.
 import ./coach_proof/never_stuck { has_no_good_turn, is_good_turn }
 import ./inspection { is_overtight, is_slack, passes }
-import ./score { Measure, described_error, error, error_part, exact_error, excess, squares }
+import ./score { Measure, described_error, error, error_part, excess, squares }
 import ./wheel { Direction, Turn, Wheel, spoke_count }
 
 pub data Advice {
@@ -86,13 +86,6 @@ fn helpful_turns(wheel: Wheel) -> List<Advice> {
   present_error = error(wheel)
   var helpful = List<Advice>()
   for spoke in 0..spoke_count {
-    invariant if helpful.is_empty() {
-      every done in 0..spoke {
-        not is_good_turn(wheel, Turn { spoke: done, direction: :tighten })
-          and not is_good_turn(wheel, Turn { spoke: done, direction: :loosen })
-      }
-    }
-
     if try_turn(wheel, Turn { spoke, direction: :tighten }, present_error) is some(advice) {
       helpful.push(advice)
     }
@@ -115,14 +108,6 @@ pub fn Advice.main_benefit(self, wheel: Wheel) -> Measure {
   claim never panics
 
   gaining = Measure.all.filter(measure => @gain(wheel, measure) > 0)
-  prove any measure in Measure.all { @gain(wheel, measure) > 0 } by {
-    prove exact_error(@outcome) < exact_error(wheel)
-    prove @gain(wheel, :wobble) > 0
-      or @gain(wheel, :hop) > 0
-      or @gain(wheel, :centering) > 0
-      or @gain(wheel, :tension) > 0
-  }
-
   gaining.max_by(measure => (@gain(wheel, measure, measure.tolerance), @gain(wheel, measure)))
     else panic("the error falls, so one of its parts does")
 }

@@ -160,6 +160,7 @@ pub proof fn tension_is_linear(wheel: Wheel, at: Spoke) {
   claim wheel.tension(at) - perfect_tension
     == all_spokes.sum(spoke => wheel.nipples[spoke] * tension_per_turn(spoke, at))
 
+  // Only five nipples reach this spoke, so the sum splits into five sums of one term each.
   prove every spoke in all_spokes {
     wheel.nipples[spoke] * tension_per_turn(spoke, at)
       == own_tension_per_turn * nipple_if(wheel, at, spoke)

@@ -155,10 +155,5 @@ fn coupling_of(hub: Hub, a: Spoke, b: Spoke) -> Int {
 fn coupling_part_of(hub: Hub, measure: Measure, a: Spoke, b: Spoke) -> Int {
   claim result == coupling_part(hub, measure, a, b)
 
-  proof sum_same(
-    all_spokes,
-    at => effect_of(hub, measure, at, a) * effect_of(hub, measure, at, b),
-    at => effect(hub, measure, at, a) * effect(hub, measure, at, b),
-  )
   all_spokes.sum(at => effect_of(hub, measure, at, a) * effect_of(hub, measure, at, b))
 }

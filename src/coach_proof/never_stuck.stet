@@ -18,11 +18,12 @@ import ./sums
 
 data CertifiedHub { hub: Hub } where valid_certificate(hub) is not none
 
-// The build works these out, so it stops if a change to the model, the weights or the tolerances
-// leaves a hub with no certificate.
+// The build works these out, so it stops here if a change to the model, the weights or the
+// tolerances leaves a hub with no certificate. That means that the coach might get stuck.
 const front = CertifiedHub { hub: :front }
 const rear = CertifiedHub { hub: :rear }
 
+// This returns an optional, and not a Bool, so that a proof can use its claim wherever it's `some`.
 fn valid_certificate(hub: Hub) -> Certificate? {
   claim if result is some(found) { found.holds_for(hub) }
 
@@ -135,8 +136,11 @@ proof fn blocked_steepness_disagrees(wheel: Wheel, found: Certificate, spoke: Sp
   claim agreement(wheel, found, spoke) <= -steepness(wheel, spoke).abs()
 
   share_follows_steepness(wheel, found.mix(:tension, spoke), :tension, spoke)
-  slopes.share_is_weighted(wheel, :tension, spoke)
+
+  // A spoke with positive steepness is slack, and gentle slopes alone couldn't have made it so.
   prove if steepness(wheel, spoke) > 0 { mixed_steepness(wheel, found.mix(:tension, spoke)) < 0 }
+
+  // In the same way, one with negative steepness is overtight.
   prove if steepness(wheel, spoke) < 0 { mixed_steepness(wheel, found.mix(:tension, spoke)) > 0 }
 }
 
@@ -181,7 +185,6 @@ proof fn blocked_wheel_is_in_tolerance(
   no_slope_is_steep(wheel, found)
   sum_bounds(all_spokes, spoke => found.mix(measure, at)[spoke] * steepness(wheel, spoke), 0, 0)
   share_follows_steepness(wheel, found.mix(measure, at), measure, at)
-  slopes.share_is_weighted(wheel, measure, at)
 }
 
 proof fn blocked_wheel_passes(wheel: Wheel, found: Certificate) {
@@ -192,10 +195,7 @@ proof fn blocked_wheel_passes(wheel: Wheel, found: Certificate) {
   prove every at in 0..spoke_count {
     every measure in Measure.all { deviation(wheel, measure, at).abs() <= measure.tolerance }
   } by {
-    blocked_wheel_is_in_tolerance(wheel, found, :wobble, at)
-    blocked_wheel_is_in_tolerance(wheel, found, :hop, at)
-    blocked_wheel_is_in_tolerance(wheel, found, :centering, at)
-    blocked_wheel_is_in_tolerance(wheel, found, :tension, at)
+    blocked_wheel_is_in_tolerance(wheel, found, measure, at)
   }
 }
 
@@ -225,7 +225,6 @@ proof fn steep_slope_has_a_good_turn(wheel: Wheel, spoke: Spoke) {
     or is_good_turn(wheel, Turn { spoke, direction: :tighten })
     or is_good_turn(wheel, Turn { spoke, direction: :loosen })
 
-  slopes.own_coupling_is_not_negative(wheel.hub, spoke)
   turn = Turn { spoke, direction: if steepness(wheel, spoke) > 0 { :loosen } else { :tighten } }
   if wheel.turned(turn) is some(after) { slopes.turn_follows_the_slope(wheel, after, turn) }
 }

@@ -65,15 +65,10 @@ proof fn deviations_are_linear(wheel: Wheel, measure: Measure, at: Spoke) {
   }
 }
 
-pub proof fn share_is_weighted(wheel: Wheel, measure: Measure, at: Spoke) {
-  claim share(wheel, measure, at) == measure.weight * deviation(wheel, measure, at)
-}
-
 pub proof fn shares_are_linear(wheel: Wheel, measure: Measure, at: Spoke) {
   claim share(wheel, measure, at)
     == all_spokes.sum(spoke => effect(wheel.hub, measure, at, spoke) * wheel.nipples[spoke])
 
-  share_is_weighted(wheel, measure, at)
   deviations_are_linear(wheel, measure, at)
   sum_scaled(
     all_spokes,
@@ -127,10 +122,13 @@ pub proof fn slopes_are_linear(wheel: Wheel, spoke: Spoke) {
     other => coupling_part(wheel.hub, :centering, spoke, other) * wheel.nipples[other],
     other => coupling_part(wheel.hub, :tension, spoke, other) * wheel.nipples[other],
   )
-  slope_part_is_linear(wheel, :wobble, spoke)
-  slope_part_is_linear(wheel, :hop, spoke)
-  slope_part_is_linear(wheel, :centering, spoke)
-  slope_part_is_linear(wheel, :tension, spoke)
+  prove every measure in Measure.all {
+    slope_part(wheel, measure, spoke) == all_spokes.sum(
+      other => coupling_part(wheel.hub, measure, spoke, other) * wheel.nipples[other]
+    )
+  } by {
+    slope_part_is_linear(wheel, measure, spoke)
+  }
 }
 
 proof fn slope_part_is_linear(wheel: Wheel, measure: Measure, spoke: Spoke) {
