@@ -1,24 +1,26 @@
 # Notes
 
 ## Open questions about the spec
-- "The coach's advice must really improve the wheel" doesn't say how to weigh one trace against another, and often no turn improves them all: the first turn on a straight, slack wheel has to add a little wobble. So "improve" means that the *error* falls. That's one number on the screen, which is made from all four measurements. An advised turn can make one trace a little worse, or even nudge it out of tolerance, while the error falls.
+- "The coach's advice must really improve the wheel" doesn't say how to weigh one trace against another, and often no turn improves them all: the first turn on a straight, slack wheel has to add a little wobble. So "improve" means that the *error* falls. That's one number on the screen, which is made from all four measurements. An advised turn can make one trace a little worse, or even nudge it out of tolerance, while the error falls. In the same way, the measurement that advice is "mainly for" gains when its part of the error falls.
 
 ## Rules that must always hold
 1. My wheel passes exactly when its wobble, hop, centering and tension are all within tolerance. A straight rim on slack spokes never passes.
 2. When my wheel fails, I'm told every reason, and none that isn't true.
-3. If I follow the coach's advice, the wheel is better than it was.
+3. If I follow the coach's advice, the wheel is better than it was, and so is the measurement that the coach named. I'm never told to loosen a slack spoke or tighten an overtight one.
 4. However I've mangled the wheel, the coach has advice until it passes.
 5. If I turn a spoke back, I get exactly the wheel that I had before.
 6. Tightening a spoke pulls the nearby rim toward that spoke's side and toward the hub, and changes its neighbors' tension.
-7. The screen tells me that the model is simplified.
+7. The screen tells me that the model is simplified, even with help open.
+8. The traces show the wheel that's in the stand, with each spoke's reading above its name.
 
 ## Other rules
 - A nipple goes 10 quarter turns looser than perfect, and 8 tighter. A turn past that is refused with a message, and the wheel stays as it was.
 - Choosing or turning a spoke stops the wheel. A turn while it spins goes to the spoke nearest the gauge.
 - The verdict is always on show, and follows each turn. Any spoke under 80% is called dangerously slack.
 - Lengths and percentages are rounded away from perfect, so a reading that fails never looks as if it passes.
-- Of the turns that lower the error, the coach prefers one that doesn't loosen a slack spoke or tighten an overtight one, and then the one that leaves least out of tolerance.
+- Of the safe turns that lower the error, the coach picks the one that leaves least out of tolerance.
 - Advice is "mainly for" a measurement whose part of the error falls. Of those, it's the one that comes furthest toward its tolerance, or else the one whose part falls most.
 - Advice stays on the screen until a spoke is turned or a lesson is opened.
 - Every lesson is open from the start, and always begins with the same wheel. Each keeps its wheel until it's restarted, and has a check mark while that passes. Nothing is saved after quitting.
+- Help begins with how to leave it and what the model leaves out. If it doesn't fit, Page Up and Page Down scroll it.
 - A trace's scale widens when a reading needs the room, and is never narrower than at the start of the lesson.

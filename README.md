@@ -35,16 +35,27 @@ The wheel has 32 spokes, and the physics is simplified: each quarter turn has a 
 The *error* at the top of the screen is 0 for a perfect wheel. Each of the four measurements is taken at each spoke as a share of its tolerance, with tension's doubled. The error is ten times the sum of their squares, rounded down.
 
 ## What's proved
+These hold for every wheel, on either hub.
 - A wheel passes exactly when all four measurements are within those tolerances. Its list of faults has each one that's true, and no other.
-- The coach's turn can always be made, and lowers the error. The advice that the stand holds is always for the wheel as it is now. The coach has no advice for a wheel that passes.
-- Any turn can be taken back, and that gives exactly the same wheel.
+- The error is worked out exactly as described above.
+- The coach has advice for every wheel that fails, and none for one that passes. Working it out never crashes, and following it always ends in a pass.
+- The coach's turn can always be made, and lowers the error. It never loosens a slack spoke or tightens an overtight one.
+- The measurement that the advice is "mainly for" adds less to the error after the turn than before. That's its total around the rim, so one of its readings may still get worse.
+- The advice that the stand holds is always for the wheel as it is now. The coach only says that there's nothing to turn while the wheel passes, and only praises a turn if the error is now below the one that it quotes.
+- Any turn can be taken back, and that gives exactly the same wheel. Nothing that the stand does changes a wheel but a turn or a restart, and those leave the other lessons' wheels alone.
 - Tightening a spoke pulls the rim toward its side and toward the hub, for three spokes each way. It raises the tension of that spoke and the two beside it, and lowers that of the next two. No tension ever falls to zero.
 
+The proofs stop at the state of the stand, so none covers the keys or the screen. They're about the simplified model, and say nothing of a real wheel.
+
+The proof that the coach always has advice rests on a table of numbers for each hub. The build finds those, checks them in whole numbers with code that's proved, and stops if they don't hold. So a change to the model, the weights or the tolerances can't let the coach get stuck unnoticed. src/coach_proof/never_stuck.stet has the argument. No rule is left to a check while the program runs.
+
 ## What's only tested
-- That the coach has advice for every failing wheel, so that following it always ends in a pass. A test works out numerically how bad a wheel that no turn helps could be, and finds that it's within every tolerance. This is also checked each time you ask.
-- That the coach doesn't loosen a slack spoke or tighten an overtight one.
-- That the error is worked out as described above.
-- The lessons, the keys and all that's drawn, including the wording of the verdict and the advice. One test passes all seven lessons by doing just what the screen says.
+- How far a quarter turn moves the rim and changes the tensions.
+- Which of the helpful turns the coach picks, and which of the measurements that gain it names.
+- That the traces show the wheel in the stand. Tests read the dots back off the screen, on generated wheels at 64 to 133 columns, and check each spoke's height and color above its name.
+- The words on the screen: the headings, the readings, the verdict with its reasons, and the advice. A screen that's too small cuts some of them short.
+- That "Simplified model" is on any screen of 16 columns or more, even with help open.
+- The lessons and the keys. One test passes all seven lessons by doing just what the screen says.
 
 ## The code
 | In src/ | What it has |
@@ -52,6 +63,7 @@ The *error* at the top of the screen is 0 for a perfect wheel. Each of the four 
 | wheel.stet | The physical model |
 | inspection.stet, score.stet | The tolerances and faults, and the error |
 | coach.stet, lessons.stet | The advice, and the wheels to practice on |
+| coach_proof/ | The proof that the coach is never stuck |
 | app.stet, rotation.stet | The state of the stand |
 | view.stet, traces.stet, plot.stet, wording.stet, help.stet | The screen and the keys |
 | main.stet | Taking over the terminal |

@@ -1,5 +1,5 @@
-// The coach. It tries every quarter turn on a copy of the wheel, and goes by what the gauges would
-// read, so it knows nothing that the apprentice couldn't find out.
+// The coach. It tries every safe quarter turn on a copy of the wheel, and goes by what the gauges
+// would read, so it knows nothing that the apprentice couldn't find out.
 import ./coach_proof/never_stuck { has_no_good_turn, is_good_turn }
 import ./inspection { is_overtight, is_slack, passes }
 import ./score { Measure, described_error, error, error_part, excess, squares }
