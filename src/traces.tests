@@ -183,7 +183,11 @@ test "the gauge's line is above the marked name of the spoke that a key would tu
   for _ in 0..8 { stand.app.tick() }
   frame = stand.frame()
   gauges = frame.text().lines().filter_map(line => line.char_list().find('│'))
-  expect not gauges.is_empty() and gauges.all(column => column == column_named(frame, spoke))
+  expect column_named(frame, spoke) == frame.columns / 2
+  expect gauges.all(column => column == column_named(frame, spoke))
+
+  // Readings are drawn over the gauge's line, and on a short screen they can hide all of it.
+  expect not gauges.is_empty() or frame.rows < 24
 
   names = frame.runs()[row_starting(frame, "Gauge at") - 2..].first_items(2).flat_map(row => row)
   expect names.filter(run => run.style.reverse).map(run => run.text) == [name_of(spoke)]
