@@ -1,4 +1,5 @@
 import random
+import ./inspection { faults }
 import ./score { deviation, squares_per_point }
 import ./wheel { Hub, Nipple, Spoke }
 
@@ -57,6 +58,25 @@ test "the coach doesn't name a measurement that's worse as a whole, for one read
   expect advice.turn == Turn { spoke: 24, direction: :loosen }
   expect squares(advice.outcome, :tension) > squares(wheel, :tension)
   expect advice.main_benefit(wheel) == :wobble
+}
+
+// A front wheel that's perfect apart from a run of nipples.
+fn with_run(nipples: [Nipple]) -> Wheel {
+  var wheel = Wheel { hub: :front }
+  for spoke, nipple in nipples { wheel.nipples[spoke] = nipple }
+  wheel
+}
+
+test "the coach doesn't ease a wobble by making spokes dangerous, or by adding a hop" {
+  wheel = with_run(each([Nipple(-3), 0, 0, 3], [Nipple(-3), 0, -3, 0]))
+  expect faults(wheel) == [:wobble]
+  expect faults(try follow_once(wheel)) == [:wobble]
+}
+
+test "the coach doesn't loosen a safe spoke until it's slack, just because another one is" {
+  wheel = with_run([2, -4, -1, -3, 3])
+  advice = try advise(wheel)
+  expect advice.turn.direction is :tighten or advice.outcome.tension(advice.turn.spoke) >= 800
 }
 
 test "advice on any wheel is safe and lowers the error" (wheel: Wheel) {
