@@ -1,7 +1,8 @@
 // The coach. It tries every safe quarter turn on a copy of the wheel, and goes by what the gauges
 // would read, so it knows nothing that the apprentice couldn't find out.
 import ./coach_proof/never_stuck { has_no_good_turn, is_good_turn }
-import ./inspection { is_overtight, is_slack, passes }
+import ./harm { harm_of, is_too_far }
+import ./inspection { passes }
 import ./score { Measure, described_error, error, error_part, excess, squares }
 import ./wheel { Direction, Turn, Wheel, spoke_count }
 
@@ -16,6 +17,15 @@ pub spec fn Advice.helps(self, wheel: Wheel) -> Bool {
   wheel.turned(@turn) == some(@outcome) and described_error(@outcome) < described_error(wheel)
 }
 
+// No safe turn that lowers the error does less harm.
+pub spec fn Advice.does_least_harm(self, wheel: Wheel) -> Bool {
+  every other: Turn {
+    if is_good_turn(wheel, other) and wheel.turned(other) is some(after) {
+      harm_of(wheel, @turn, @outcome).severity <= harm_of(wheel, other, after).severity
+    }
+  }
+}
+
 // Returns a quarter turn that lowers the error, or none if the wheel needs no more work.
 pub fn advise(wheel: Wheel) -> Advice? {
   // **Advice helps.**
@@ -28,6 +38,9 @@ pub fn advise(wheel: Wheel) -> Advice? {
       :tighten => wheel.tension(advice.turn.spoke) <= 1200
     }
   }
+
+  // **Advice does no needless harm.**
+  claim if result is some(advice) { advice.does_least_harm(wheel) }
 
   // **Never stuck.** The coach leaves a finished wheel alone, and has advice for every other.
   claim (result is none) == passes(wheel)
@@ -59,14 +72,6 @@ pub fn after_all_advice(start: Wheel) -> Wheel {
   wheel
 }
 
-// Such a turn can straighten the rim, but it's a bad habit to teach.
-fn is_risky(wheel: Wheel, turn: Turn) -> Bool {
-  match turn.direction {
-    :loosen => is_slack(wheel, turn.spoke)
-    :tighten => is_overtight(wheel, turn.spoke)
-  }
-}
-
 // Returns advice to make this turn, if it's safe and it lowers the error.
 fn try_turn(wheel: Wheel, turn: Turn, present_error: Int) -> Advice? {
   proved require present_error == described_error(wheel)
@@ -74,13 +79,14 @@ fn try_turn(wheel: Wheel, turn: Turn, present_error: Int) -> Advice? {
   claim (result is not none) == is_good_turn(wheel, turn)
   claim if result is some(advice) { advice.turn == turn and advice.helps(wheel) }
 
-  if is_risky(wheel, turn) { return none }
+  // Such a turn can straighten the rim, but it's a bad habit to teach.
+  if is_too_far(wheel, turn) { return none }
   outcome = try wheel.turned(turn)
   if error(outcome) < present_error { Advice { turn, outcome } } else { none }
 }
 
 fn helpful_turns(wheel: Wheel) -> List<Advice> {
-  claim every advice in result { advice.helps(wheel) and not is_risky(wheel, advice.turn) }
+  claim every advice in result { advice.helps(wheel) and not is_too_far(wheel, advice.turn) }
   claim if result.is_empty() { has_no_good_turn(wheel) }
 
   present_error = error(wheel)
