@@ -6,7 +6,7 @@
 ## Rules that must always hold
 1. My wheel passes exactly when its wobble, hop, centering and tension are all within tolerance. A straight rim on slack spokes never passes.
 2. When my wheel fails, I'm told every reason, and none that isn't true.
-3. If I follow the coach's advice, the wheel is better than it was, and so is the measurement that the coach named. I'm never told to loosen a slack spoke or tighten an overtight one.
+3. If I follow the coach's advice, the wheel is better than it was, and so is the measurement that the coach named. I'm never told to loosen a slack spoke or tighten an overtight one, or given a turn that adds a fault while a harmless one would help.
 4. However I've mangled the wheel, the coach has advice until it passes.
 5. If I turn a spoke back, I get exactly the wheel that I had before.
 6. Tightening a spoke pulls the nearby rim toward that spoke's side and toward the hub, and changes its neighbors' tension.
@@ -18,7 +18,7 @@
 - Choosing or turning a spoke stops the wheel. A turn while it spins goes to the spoke nearest the gauge.
 - The verdict is always on show, and follows each turn. Any spoke under 80% is called dangerously slack.
 - Lengths and percentages are rounded away from perfect, so a reading that fails never looks as if it passes.
-- Of the safe turns that lower the error, the coach picks the one that leaves least out of tolerance.
+- Of the safe turns that lower the error, the coach keeps to those that do least harm, and picks the one that leaves least out of tolerance.
 - Advice is "mainly for" a measurement whose part of the error falls. Of those, it's the one that comes furthest toward its tolerance, or else the one whose part falls most.
 - Advice stays on the screen until a spoke is turned or a lesson is opened.
 - Every lesson is open from the start, and always begins with the same wheel. Each keeps its wheel until it's restarted, and has a check mark while that passes. Nothing is saved after quitting.

@@ -40,6 +40,7 @@ These hold for every wheel, on either hub.
 - The error is worked out exactly as described above.
 - The coach has advice for every wheel that fails, and none for one that passes. Working it out never crashes, and following it always ends in a pass.
 - The coach's turn can always be made, and lowers the error. It never loosens a slack spoke or tightens an overtight one.
+- No other such turn does less harm. The harms are, worst first: taking the turned spoke out of tolerance, making a wheel slack or overtight that wasn't, and giving it any other new fault. So advice can still add a fault if nothing better is on offer, and on a wheel that already has a slack or an overtight spoke, it can make a neighbor so too.
 - The measurement that the advice is "mainly for" adds less to the error after the turn than before. That's its total around the rim, so one of its readings may still get worse.
 - The advice that the stand holds is always for the wheel as it is now. The coach only says that there's nothing to turn while the wheel passes, and only praises a turn if the error is now below the one that it quotes.
 - Any turn can be taken back, and that gives exactly the same wheel. Nothing that the stand does changes a wheel but a turn or a restart, and those leave the other lessons' wheels alone.
@@ -51,7 +52,7 @@ The proof that the coach always has advice rests on a table of numbers for each 
 
 ## What's only tested
 - How far a quarter turn moves the rim and changes the tensions.
-- Which of the helpful turns the coach picks, and which of the measurements that gain it names.
+- Which of the least harmful turns the coach picks, and which of the measurements that gain it names.
 - That the traces show the wheel in the stand. Tests read the dots back off the screen, on generated wheels at 64 to 133 columns, and check each spoke's height and color above its name.
 - The words on the screen: the headings, the readings, the verdict with its reasons, and the advice. A screen that's too small cuts some of them short.
 - That "Simplified model" is on any screen of 16 columns or more, even with help open.
@@ -62,7 +63,8 @@ The proof that the coach always has advice rests on a table of numbers for each 
 |-|-|
 | wheel.stet | The physical model |
 | inspection.stet, score.stet | The tolerances and faults, and the error |
-| coach.stet, lessons.stet | The advice, and the wheels to practice on |
+| coach.stet, harm.stet | The advice, and what it avoids |
+| lessons.stet | The wheels to practice on |
 | coach_proof/ | The proof that the coach is never stuck |
 | app.stet, rotation.stet | The state of the stand |
 | view.stet, traces.stet, plot.stet, wording.stet, help.stet | The screen and the keys |

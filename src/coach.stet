@@ -19,6 +19,8 @@ pub spec fn Advice.helps(self, wheel: Wheel) -> Bool {
 
 // No safe turn that lowers the error does less harm.
 pub spec fn Advice.does_least_harm(self, wheel: Wheel) -> Bool {
+  opaque
+
   every other: Turn {
     if is_good_turn(wheel, other) and wheel.turned(other) is some(after) {
       harm_of(wheel, @turn, @outcome).severity <= harm_of(wheel, other, after).severity
@@ -53,7 +55,7 @@ pub fn advise(wheel: Wheel) -> Advice? {
   proof if helpful.is_empty() { never_stuck.wheel_with_no_good_turn_passes(wheel) }
 
   // What's out of tolerance comes first, so that the coach doesn't polish a trace that passes.
-  helpful.min_by(advice => (excess(advice.outcome), error(advice.outcome)))
+  least_harmful(wheel, helpful).min_by(advice => (excess(advice.outcome), error(advice.outcome)))
 }
 
 // **Following the coach ends in a pass,** from any wheel. Returns the wheel that it ends with.
@@ -85,13 +87,30 @@ fn try_turn(wheel: Wheel, turn: Turn, present_error: Int) -> Advice? {
   if error(outcome) < present_error { Advice { turn, outcome } } else { none }
 }
 
+spec fn has_every_good_turn(wheel: Wheel, choices: [Advice]) -> Bool {
+  opaque
+
+  every turn: Turn {
+    if is_good_turn(wheel, turn) {
+      any advice in choices { advice.turn == turn }
+    }
+  }
+}
+
 fn helpful_turns(wheel: Wheel) -> List<Advice> {
   claim every advice in result { advice.helps(wheel) and not is_too_far(wheel, advice.turn) }
   claim if result.is_empty() { has_no_good_turn(wheel) }
+  claim has_every_good_turn(wheel, result)
 
   present_error = error(wheel)
   var helpful = List<Advice>()
   for spoke in 0..spoke_count {
+    invariant every turn: Turn {
+      if turn.spoke < spoke and is_good_turn(wheel, turn) {
+        any advice in helpful { advice.turn == turn }
+      }
+    }
+
     if try_turn(wheel, Turn { spoke, direction: :tighten }, present_error) is some(advice) {
       helpful.push(advice)
     }
@@ -103,6 +122,20 @@ fn helpful_turns(wheel: Wheel) -> List<Advice> {
 
   helpful
 }
+
+fn least_harmful(wheel: Wheel, choices: [Advice]) -> List<Advice> {
+  proved require has_every_good_turn(wheel, choices)
+  proved require every advice in choices { advice.helps(wheel) }
+
+  claim every advice in result { choices.has(advice) and advice.does_least_harm(wheel) }
+  claim result.is_empty() == choices.is_empty()
+
+  gentlest = choices.min_by(advice => advice.severity(wheel)) else return []
+  least = gentlest.severity(wheel)
+  choices.filter(advice => advice.severity(wheel) == least)
+}
+
+fn Advice.severity(self, wheel: Wheel) -> Int { harm_of(wheel, @turn, @outcome).severity }
 
 // Returns the measurement that the advice is mainly for. Of those whose part of the error falls,
 // it's the one that comes furthest toward its tolerance, or else the one whose part falls most.
