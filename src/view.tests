@@ -270,6 +270,18 @@ test "a narrow screen still has the whole of the advice, and the key to quit" {
   expect screen.contains("519.") and screen.contains("quit") and screen.contains("Simplified model")
 }
 
+test "a screen with no room for the traces says so, and keeps the verdict and the advice" {
+  screen = Stand.new(each((60, 14), (80, 12), (40, 12), (80, 7))).press("c")
+  expect screen.contains(" FAIL ") and screen.contains("519.")
+  expect screen.contains("Too small for the traces")
+}
+
+test "a narrow screen keeps the wobble, the error and the tension at the gauge" {
+  screen = Stand.new((each(60, 40), 24)).press("6")
+  expect screen.contains("Wobble ↑left  ✗ 0.88 mm at L5") and screen.contains("Error 1,749")
+  expect screen.contains("100%")
+}
+
 test "a screen of any size can be drawn, and says that the model is simplified if two words fit" (
   columns: u8,
   rows: u8,
