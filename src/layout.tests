@@ -1,0 +1,76 @@
+// What an apprentice can see on screens of every size.
+import ./app { App }
+import ./lessons { Lesson }
+import ./stand { Stand, name_of }
+import ./wheel { Nipple }
+import ./wording
+
+fn in_one_line(text: Str) -> Text { text.words().list().join(" ") }
+
+fn has_trace_under(screen: Str, heading: Str) -> Bool {
+  lines = screen.lines()
+  row = lines.find_where(line => line.starts_with(heading)) else return false
+  below = lines.get(row + 1) else return false
+  below.char_list().any(char => char is '\u{2801}'..='\u{28ff}')
+}
+
+fn expect_readings(words: Str, app: App) {
+  (wheel, spoke) = (app.wheel(), app.rotation.spoke)
+  unmarked = words.replace("✓ ", "").replace("✗ ", "")
+  expect unmarked.contains("Wobble ↑left {wording.worst(at => wheel.wobble(at))} ")
+  expect unmarked.contains("Hop ↑high {wording.worst(at => wheel.hop(at))} ")
+  expect unmarked.contains("Center {wording.sideways(wheel.offset())} ")
+  expect unmarked.contains("Tension {wording.tension_spread(wheel)} ")
+
+  (_, some(gauge)) = words.cut_text("Gauge at {name_of(spoke)} ") else panic("there's no gauge")
+  expect gauge.contains(wording.sideways(wheel.wobble(spoke)))
+  expect gauge.contains(wording.radial(wheel.hop(spoke)))
+  expect gauge.contains(" {wording.percent(wheel.tension(spoke))}%")
+}
+
+// The sizes here are the ones that README.md gives.
+fn expect_usable(edit stand: Stand, columns: Int, rows: Int) {
+  stand.session.resize((columns, rows))
+  screen = stand.press("")
+  words = in_one_line(screen)
+  has_traces = ["Wobble", "Hop", "Tension"].all(heading => has_trace_under(screen, heading))
+  if [(80, 14), (56, 18), (40, 21)].any(size => columns >= size.0 and rows >= size.1) {
+    expect has_traces
+  }
+
+  expect words.contains("Too small") != has_traces
+  if has_traces { expect_readings(words, stand.app) }
+  if has_traces or (columns >= 80 and rows >= 7) or (columns >= 40 and rows >= 13) {
+    expect words.contains("Error {wording.error_text(stand.app.wheel())} ")
+    expect words.contains(wording.reasons(stand.app.wheel()))
+    expect words.contains(in_one_line(wording.message(stand.app))) and words.contains("q quit")
+  }
+}
+
+type Columns = Int where 16 <= it <= 100
+
+test "a screen has the traces and every reading, or says that it's too small" (
+  lesson: Lesson,
+  nipples: [Nipple; 32],
+  is_coached: Bool,
+  columns: Columns,
+) {
+  set_time_limit(120s)
+  var stand = Stand.holding(lesson, nipples)
+  if is_coached { stand.app.ask_coach() }
+  for rows in 2..=22 { expect_usable(edit stand, columns, rows) }
+}
+
+test "the smallest screens have room for five reasons, with any briefing or with advice" {
+  set_time_limit(120s)
+  nipples = List.filled_by(32, spoke => Nipple(if spoke % 2 == 1 and spoke < 22 { 8 } else { -10 }))
+  var stand = Stand.holding(each(Lesson.all), nipples)
+  expect wording.reasons(stand.app.wheel())
+    == "21 spokes dangerously slack, 11 spokes overtight, wobble, hop, off center"
+  _ = stand.press(each("", "c]"))
+  for (columns, rows) in [(80, 14), (56, 18), (40, 21), (80, 7), (40, 13)] {
+    expect_usable(edit stand, columns, rows)
+    expect_usable(edit stand, columns - 1, rows)
+    expect_usable(edit stand, columns, rows - 1)
+  }
+}
