@@ -11,12 +11,12 @@
 5. If I turn a spoke back, I get exactly the wheel that I had before.
 6. Tightening a spoke pulls the nearby rim toward that spoke's side and toward the hub, and changes its neighbors' tension.
 7. The screen tells me that the model is simplified, even with help open.
-8. The traces show the wheel that's in the stand, with each spoke's reading above its name.
+8. The traces show the wheel that's in the stand, with each spoke's reading above its name. If there's no room for them, I'm told so.
 
 ## Other rules
 - A nipple goes 10 quarter turns looser than perfect, and 8 tighter. A turn past that is refused with a message, and the wheel stays as it was.
 - Choosing or turning a spoke stops the wheel. A turn while it spins goes to the spoke nearest the gauge.
-- The verdict is always on show, and follows each turn. Any spoke under 80% is called dangerously slack.
+- The verdict follows each turn. Any spoke under 80% is called dangerously slack.
 - Lengths and percentages are rounded away from perfect, so a reading that fails never looks as if it passes.
 - Of the safe turns that lower the error, the coach keeps to those that do least harm, and picks the one that leaves least out of tolerance.
 - Advice is "mainly for" a measurement whose part of the error falls. Of those, it's the one that comes furthest toward its tolerance, or else the one whose part falls most.

@@ -5,7 +5,7 @@ Straighten a simulated bicycle wheel, one quarter turn at a time. The rim is unr
     stet build
     tmp/main
 
-It's best on a terminal of 80 by 24 or more, and needs a font with braille characters.
+It's best on a terminal of 80 by 24 or more, and needs a font with braille characters. The traces need at least 80 by 14, 56 by 18 or 40 by 21. A smaller screen says that it's too small, and shows only words.
 
 | Key | What it does |
 |-|-|
@@ -54,7 +54,7 @@ The proof that the coach always has advice rests on a table of numbers for each 
 - How far a quarter turn moves the rim and changes the tensions.
 - Which of the least harmful turns the coach picks, and which of the measurements that gain it names.
 - That the traces show the wheel in the stand. Tests read the dots back off the screen, on generated wheels at 64 to 133 columns, and check each spoke's height and color above its name.
-- The words on the screen: the headings, the readings, the verdict with its reasons, and the advice. A screen that's too small cuts some of them short.
+- The words on the screen: the headings, the readings, the verdict with its reasons, and the advice. Any screen with traces has every reading, the error, the verdict and the advice in full. Under 80 columns, the limits, the lessons' tabs and title, and the kgf may be cut. Without traces, the verdict and the advice are whole down to 80 by 7 or 40 by 13.
 - That "Simplified model" is on any screen of 16 columns or more, even with help open.
 - The lessons and the keys. One test passes all seven lessons by doing just what the screen says.
 
@@ -67,5 +67,5 @@ The proof that the coach always has advice rests on a table of numbers for each 
 | lessons.stet | The wheels to practice on |
 | coach_proof/ | The proof that the coach is never stuck |
 | app.stet, rotation.stet | The state of the stand |
-| view.stet, traces.stet, plot.stet, wording.stet, help.stet | The screen and the keys |
+| view.stet, layout.stet, traces.stet, plot.stet, wording.stet, help.stet | The screen and the keys |
 | main.stet | Taking over the terminal |

@@ -7,10 +7,11 @@ import ./wording
 
 fn in_one_line(text: Str) -> Text { text.words().list().join(" ") }
 
+// A trace's top rows may have nothing but the gauge's line.
 fn has_trace_under(screen: Str, heading: Str) -> Bool {
   lines = screen.lines()
   row = lines.find_where(line => line.starts_with(heading)) else return false
-  below = lines.get(row + 1) else return false
+  below = lines[row + 1..].first_where(line => line.trim() != "│") else return false
   below.char_list().any(char => char is '\u{2801}'..='\u{28ff}')
 }
 

@@ -5,6 +5,7 @@ import ./app { App }
 import ./inspection {
   Fault, has_fault, hop_tolerance, offset_tolerance, tension_tolerance, wobble_tolerance,
 }
+import ./layout { Layout }
 import ./plot { Trace, bad_color, good_color }
 import ./wheel { Wheel, all_spokes, perfect_tension }
 import ./wording { millimeters, percent }
@@ -24,11 +25,17 @@ fn tension_trace(wheel: Wheel) -> Trace {
   Trace { shape: :bars, readings, tolerance: tension_tolerance }
 }
 
-pub fn show(app: App) {
-  ui.row(() => {
-    wobble_heading(app.wheel())
+pub fn show(app: App, layout: Layout) {
+  if layout is :narrow {
     centering_heading(app.wheel())
-  })
+    wobble_heading(app.wheel())
+  } else {
+    ui.row(() => {
+      wobble_heading(app.wheel(), has_limit: layout is :wide)
+      ui.spacer()
+      centering_heading(app.wheel(), has_limit: layout is :wide)
+    })
+  }
 
   draw(app, wobble_trace, share: 5)
   hop_heading(app.wheel())
@@ -40,14 +47,25 @@ pub fn show(app: App) {
   })
 }
 
-fn wobble_heading(wheel: Wheel) {
-  status = check(wheel, [:wobble], wording.worst(at => wheel.wobble(at)))
-  heading("Wobble ↑left ", status, "max {millimeters(wobble_tolerance)}", width: :fill)
+pub fn show_headings(wheel: Wheel) {
+  wobble_heading(wheel)
+  hop_heading(wheel)
+  tension_heading(wheel)
+  centering_heading(wheel)
 }
 
-fn centering_heading(wheel: Wheel) {
+fn wobble_heading(wheel: Wheel, has_limit: Bool = true) {
+  status = check(wheel, [:wobble], wording.worst(at => wheel.wobble(at)))
+  heading(
+    "Wobble ↑left ",
+    status,
+    if has_limit { "max {millimeters(wobble_tolerance)}" } else { "" },
+  )
+}
+
+fn centering_heading(wheel: Wheel, has_limit: Bool = true) {
   status = check(wheel, [:off_center], wording.sideways(wheel.offset()))
-  heading("Center", status, "max {millimeters(offset_tolerance)}")
+  heading("Center", status, if has_limit { "max {millimeters(offset_tolerance)}" } else { "" })
 }
 
 fn hop_heading(wheel: Wheel) {
@@ -71,14 +89,14 @@ fn check(wheel: Wheel, faults: [Fault], measurement: Str) -> Run {
   }
 }
 
-fn heading(name: Str, status: Run, limit: Str, width: ui.Length = :auto) {
+fn heading(name: Str, status: Run, limit: Str) {
   runs: List<Run> = [
     Run { text: name, style: Style { bold: true } },
     status,
     Run { text: "  {limit}", style: Style { dim: true } },
   ]
 
-  ui.styled_text(runs, wraps: false, width: width)
+  ui.styled_text(runs, wraps: false)
 }
 
 // The scale never zooms in past the lesson's first, or a trace would grow as the wheel improved.

@@ -4,6 +4,7 @@ import extra/tui { Color, Run, Style }
 import ./app { App }
 import ./help
 import ./inspection { passes }
+import ./layout { Layout }
 import ./lessons { Lesson }
 import ./plot { bad_color, gauge_style, good_color, spoke_name }
 import ./traces
@@ -26,17 +27,39 @@ const key_hints = [
 // This runs again after every key or timer, so change the state only inside a handler, such as
 // `if ui.is_pressed(…)` or `if ui.every(…)`.
 pub fn show(edit app: App) {
-  title_bar(app)
-  traces.show(app)
-  gauge_line(app)
-  verdict(app)
-  message_area(app)
-  key_line()
+  ui.with_size((columns, rows) => {
+    title_bar(app)
+    if Layout.fitting(columns, rows) is some(layout) {
+      with_traces(app, layout)
+    } else {
+      words_only(app)
+    }
+
+    key_line()
+  })
 
   handle_keys(edit app)
   if app.is_help_open and help.show() { app.toggle_help() }
   model_notice()
   if app.rotation.is_moving() and ui.every("spin", tick) { app.tick() }
+}
+
+// The gauge's line and the message keep their heights whatever they say, so that the traces don't
+// jump.
+fn with_traces(app: App, layout: Layout) {
+  traces.show(app, layout)
+  ui.column(height: :fixed(layout.gauge_rows), () => gauge_line(app, is_brief: layout is :medium))
+  verdict(app)
+  ui.column(height: :fixed(layout.message_rows), () => ui.text(wording.message(app)))
+}
+
+// The headings get whatever room is left.
+fn words_only(app: App) {
+  ui.label("Too small for the traces. Try 80 by 24.", style: Style { reverse: true })
+  ui.with_size((_, _) => traces.show_headings(app.wheel()))
+  gauge_line(app)
+  verdict(app)
+  ui.text(wording.message(app))
 }
 
 fn handle_keys(edit app: App) {
@@ -84,21 +107,21 @@ fn title_bar(app: App) {
     ui.row(width: :fill, gap: 1, () => {
       ui.styled_text(Lesson.all.map(lesson => lesson_tab(app, lesson)), wraps: false)
       ui.label(app.lesson.title, style: Style { bold: true }, width: :fill)
-      ui.label("Error {wording.error_text(app.wheel())}")
     })
 
+    ui.label("Error {wording.error_text(app.wheel())}")
     ui.label("", width: :fixed(notice.size))
   })
 }
 
-fn gauge_line(app: App) {
+fn gauge_line(app: App, is_brief: Bool = false) {
   spoke = app.rotation.spoke
   runs: List<Run> = [
     Run { text: "Gauge at {spoke_name(spoke).pad_end(3)}  ", style: gauge_style },
-    Run { text: wording.gauge_reading(app.wheel(), spoke) },
+    Run { text: wording.gauge_reading(app.wheel(), spoke, is_brief) },
   ]
 
-  ui.styled_text(runs, wraps: false)
+  ui.styled_text(runs)
 }
 
 fn verdict(app: App) {
@@ -112,16 +135,6 @@ fn verdict(app: App) {
     Run { text: " {word} ", style: Style { color, bold: true, reverse: true } },
     Run { text: " {wording.reasons(app.wheel())}", style: Style { color, bold: true } },
   ])
-}
-
-// This keeps its height whatever it says, so that the traces don't jump.
-fn message_area(app: App) {
-  ui.with_size(height: :fit, (columns, _) => {
-    ui.column(
-      height: :fixed(if columns >= 80 { 2 } else { 4 }),
-      () => ui.text(wording.message(app)),
-    )
-  })
 }
 
 fn key_line() {

@@ -28,11 +28,13 @@ fn with_direction(length: Microns, positive: Str, negative: Str) -> Text {
   "{millimeters(length)} {if length > 0 { positive } else { negative }}"
 }
 
-pub fn gauge_reading(wheel: Wheel, spoke: Spoke) -> Text {
+pub fn gauge_reading(wheel: Wheel, spoke: Spoke, is_brief: Bool = false) -> Text {
+  (wobble, hop) = (sideways(wheel.wobble(spoke)), radial(wheel.hop(spoke)))
   share = percent(wheel.tension(spoke))
+  if is_brief { return "{wobble} · {hop} · {share}%" }
+
   kgf = (share * target_kgf(wheel.hub, side_of(spoke)) + 50) / 100
-  "wobble {sideways(wheel.wobble(spoke))} · hop {radial(wheel.hop(spoke))} · "
-    + "tension {share}% ({kgf} kgf)"
+  "wobble {wobble} · hop {hop} · tension {share}% ({kgf} kgf)"
 }
 
 // Names the spoke where a measurement is largest, unless it's zero all the way around.
