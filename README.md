@@ -42,7 +42,7 @@ These hold for every wheel, on either hub.
 - The coach's turn can always be made, and lowers the error. It never loosens a slack spoke or tightens an overtight one.
 - No other such turn does less harm. The harms are, worst first: taking the turned spoke out of tolerance, making a wheel slack or overtight that wasn't, and giving it any other new fault. So advice can still add a fault if nothing better is on offer, and on a wheel that already has a slack or an overtight spoke, it can make a neighbor so too.
 - The measurement that the advice is "mainly for" adds less to the error after the turn than before. That's its total around the rim, so one of its readings may still get worse.
-- The advice that the stand holds is always for the wheel as it is now. The coach only says that there's nothing to turn while the wheel passes, and only praises a turn if the error is now below the one that it quotes.
+- The advice that the stand holds always keeps those rules, for the wheel as it is now. The coach only says that there's nothing to turn while the wheel passes, and only praises a turn if the error is now below the one that it quotes.
 - Any turn can be taken back, and that gives exactly the same wheel. Nothing that the stand does changes a wheel but a turn or a restart, and those leave the other lessons' wheels alone.
 - Tightening a spoke pulls the rim toward its side and toward the hub, for three spokes each way. It raises the tension of that spoke and the two beside it, and lowers that of the next two. No tension ever falls to zero.
 

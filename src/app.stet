@@ -26,6 +26,11 @@ pub type App {
   // **Advice is never stale.** What's on show is a turn that improves the wheel in the stand.
   claim if @message is :advice(advice) { advice.helps(@wheel()) }
 
+  // It's also safe for that wheel, and does it no needless harm.
+  claim if @message is :advice(advice) {
+    advice.is_safe(@wheel()) and advice.does_least_harm(@wheel())
+  }
+
   // The coach only calls a wheel finished while it passes, and only praises a turn that helped.
   claim if @message is :no_advice_needed { passes(@wheel()) }
   claim if @message is :advice_followed(before) { score.described_error(@wheel()) < before }

@@ -17,6 +17,14 @@ pub spec fn Advice.helps(self, wheel: Wheel) -> Bool {
   wheel.turned(@turn) == some(@outcome) and described_error(@outcome) < described_error(wheel)
 }
 
+// The turn doesn't loosen a slack spoke, or tighten an overtight one.
+pub spec fn Advice.is_safe(self, wheel: Wheel) -> Bool {
+  match @turn.direction {
+    :loosen => wheel.tension(@turn.spoke) >= 800
+    :tighten => wheel.tension(@turn.spoke) <= 1200
+  }
+}
+
 // No safe turn that lowers the error does less harm.
 pub spec fn Advice.does_least_harm(self, wheel: Wheel) -> Bool {
   opaque
@@ -33,13 +41,8 @@ pub fn advise(wheel: Wheel) -> Advice? {
   // **Advice helps.**
   claim if result is some(advice) { advice.helps(wheel) }
 
-  // **Advice is safe.** It never loosens a slack spoke, or tightens an overtight one.
-  claim if result is some(advice) {
-    match advice.turn.direction {
-      :loosen => wheel.tension(advice.turn.spoke) >= 800
-      :tighten => wheel.tension(advice.turn.spoke) <= 1200
-    }
-  }
+  // **Advice is safe.**
+  claim if result is some(advice) { advice.is_safe(wheel) }
 
   // **Advice does no needless harm.**
   claim if result is some(advice) { advice.does_least_harm(wheel) }
