@@ -79,6 +79,13 @@ test "the coach doesn't loosen a safe spoke until it's slack, just because anoth
   expect advice.turn.direction is :tighten or advice.outcome.tension(advice.turn.spoke) >= 800
 }
 
+test "the coach still has advice when every turn that helps adds a fault" {
+  var wheel = Wheel { hub: :front }
+  (wheel.nipples[9], wheel.nipples[10], wheel.nipples[19], wheel.nipples[27]) = (-3, 1, -4, -2)
+  expect faults(wheel) == [:slack]
+  expect faults(try follow_once(wheel)) == [:wobble] and passes(follow_to_the_end(wheel))
+}
+
 test "advice on any wheel is safe and lowers the error" (wheel: Wheel) {
   expect (follow_once(wheel) is none) == passes(wheel)
 }

@@ -23,10 +23,11 @@ fn expect_readings(words: Str, app: App) {
   expect unmarked.contains("Center {wording.sideways(wheel.offset())} ")
   expect unmarked.contains("Tension {wording.tension_spread(wheel)} ")
 
-  (_, some(gauge)) = words.cut_text("Gauge at {name_of(spoke)} ") else panic("there's no gauge")
-  expect gauge.contains(wording.sideways(wheel.wobble(spoke)))
-  expect gauge.contains(wording.radial(wheel.hop(spoke)))
-  expect gauge.contains(" {wording.percent(wheel.tension(spoke))}%")
+  unlabeled = words.replace("wobble ", "").replace("hop ", "").replace("tension ", "")
+  expect unlabeled.contains(
+    "Gauge at {name_of(spoke)} {wording.sideways(wheel.wobble(spoke))} · "
+      + "{wording.radial(wheel.hop(spoke))} · {wording.percent(wheel.tension(spoke))}%"
+  )
 }
 
 // The sizes here are the ones that README.md gives.

@@ -9,6 +9,15 @@ test "a spinning wheel brings every spoke to the gauge in order" {
   expect seen == wheel.all_spokes + [0]
 }
 
+test "while the wheel spins, the chosen spoke is the one nearest the gauge" {
+  var rotation = Rotation.new()
+  for _ in 0..steps_per_lap {
+    rotation.tick()
+    gap = (rotation.position() - F64(rotation.spoke)).abs()
+    expect min(gap, 32.0 - gap) <= 0.5
+  }
+}
+
 test "a stopped wheel soon comes to rest on the chosen spoke" (start: Rotation, spoke: Spoke) {
   var rotation = start
   rotation.stop_at(spoke)

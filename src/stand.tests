@@ -16,17 +16,20 @@ pub fn Stand.new(size: (Int, Int) = (80, 24)) -> Stand {
   stand
 }
 
-// Opens a lesson, and goes once around its wheel to turn each nipple to its position.
 pub fn Stand.holding(lesson: Lesson, nipples: [Nipple], size: (Int, Int) = (80, 24)) -> Stand {
   var stand = Stand.new(size)
-  stand.app.open(lesson)
-  for spoke, nipple in nipples {
-    while stand.app.wheel().nipples[spoke] < nipple { stand.app.turn(:tighten) }
-    while stand.app.wheel().nipples[spoke] > nipple { stand.app.turn(:loosen) }
-    stand.app.move_by(1)
-  }
-
+  stand.hold(lesson, nipples)
   stand
+}
+
+// Opens a lesson, and goes once around its wheel to turn each nipple to its position.
+pub fn Stand.hold(edit self, lesson: Lesson, nipples: [Nipple]) {
+  @app.open(lesson)
+  for spoke, nipple in nipples {
+    while @app.wheel().nipples[spoke] < nipple { @app.turn(:tighten) }
+    while @app.wheel().nipples[spoke] > nipple { @app.turn(:loosen) }
+    @app.move_by(1)
+  }
 }
 
 pub fn Stand.frame(edit self) -> Frame {

@@ -104,6 +104,12 @@ test "the off-center wheel shows where the hub is, until it's centered" {
   expect centered.contains("It's perfect.\nPress 1 to go back") and not centered.contains("hub")
 }
 
+test "the hub is marked when the rim is off center to the right, too" {
+  nipples = List.filled_by(32, spoke => Nipple(if spoke % 2 == 0 { -1 } else { 2 }))
+  screen = Stand.holding(:loose_spoke, nipples).press("")
+  expect screen.contains("Center ✗ 1.20 mm right") and screen.contains("hub's middle")
+}
+
 test "a lesson's work is kept until R restarts that lesson" {
   var stand = Stand.new()
   fresh = stand.press("")
@@ -148,6 +154,7 @@ test "an apprentice who does just what the screen says passes every lesson" {
       (_, some(rest)) = stand.press("c").cut_text("\nPress ") else panic("there's no advice")
       screen = stand.press(rest.first_bytes(1))
       expect shown_error(screen) < before and not screen.contains("…")
+      expect screen.contains("ready to ride") == screen.contains(" PASS ")
     }
 
     expect stand.press("c").contains("nothing that you have to turn")
@@ -206,6 +213,36 @@ test "only a wheel that passes gets a check mark, or is called ready to ride" {
   screen = stand.press("")
   expect screen.contains("ready to ride") == is_passing
   expect screen.starts_with(" 1  {if is_passing { "✓" } else { "2" }}  3  4  5  6  7 ")
+}
+
+test "only a wheel with no error is called perfect" {
+  var stand = Stand.new()
+  expect stand.press("cttttttt").contains("ready to ride. For a perfect one, chase the error")
+  expect stand.press("t").contains("It's perfect.\nPress n for the next lesson: One tight spoke.")
+}
+
+test "the apprenticeship isn't finished while any one lesson's wheel fails" {
+  unfinished = each(Lesson.all)
+  var stand = Stand.new()
+  for lesson in Lesson.all {
+    if lesson != unfinished { stand.hold(lesson, [0; 32]) }
+  }
+
+  step = if unfinished is :off_center {
+    "n for the next lesson"
+  } else {
+    "{Int(unfinished) + 1} to go back and finish"
+  }
+
+  expect stand.press("").contains("Press {step}: {unfinished.title}.")
+}
+
+test "the verdict is red for a failure, and green for a pass" {
+  (keys, word, color) = each(("", " FAIL ", Color.red), ("cttttt", " PASS ", Color.green))
+  var stand = Stand.new()
+  _ = stand.press(keys)
+  runs = stand.frame().runs().flat_map(row => row)
+  expect runs.filter(run => run.text == word).map(run => run.style.color) == [color]
 }
 
 test "a narrow screen has every reason, even when there are five" {
