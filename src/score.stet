@@ -70,14 +70,6 @@ pub fn squares(wheel: Wheel, measure: Measure, allowance: Size = 0) -> Int {
   claim 0 <= result <= spoke_count * largest_square
   claim never panics
 
-  proof if allowance == 0 {
-    sum_same(
-      all_spokes,
-      at => weighted_square(wheel, measure, at, allowance),
-      at => square(share(wheel, measure, at)),
-    )
-  }
-
   all_spokes.sum(at => weighted_square(wheel, measure, at, allowance))
 }
 

@@ -57,6 +57,8 @@ proof fn deviations_are_linear(wheel: Wheel, measure: Measure, at: Spoke) {
     )
   } else {
     tension_is_linear(wheel, at)
+
+    // That makes it a sum like the other three.
     sum_same(
       all_spokes,
       spoke => wheel.nipples[spoke] * per_turn(wheel.hub, measure, at, spoke),
@@ -215,5 +217,7 @@ pub proof fn own_coupling_is_not_negative(hub: Hub, spoke: Spoke) {
   sums.squares_are_not_negative(all_spokes, at => effect(hub, :wobble, at, spoke))
   sums.squares_are_not_negative(all_spokes, at => effect(hub, :hop, at, spoke))
   sums.squares_are_not_negative(all_spokes, at => effect(hub, :centering, at, spoke))
+
+  // The prover finds this last part by itself, but all four are needed.
   sums.squares_are_not_negative(all_spokes, at => effect(hub, :tension, at, spoke))
 }
