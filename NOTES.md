@@ -1,7 +1,10 @@
 # Notes
 
 ## Open questions about the spec
-- "The coach's advice must really improve the wheel" doesn't say how to weigh one trace against another, and often no turn improves them all: the first turn on a straight, slack wheel has to add a little wobble. So "improve" means that the *error* falls. That's one number on the screen, which is made from all four measurements. An advised turn can make one trace a little worse, or even nudge it out of tolerance, while the error falls. In the same way, the measurement that advice is "mainly for" gains when its part of the error falls.
+- "The coach's advice must really improve the wheel" doesn't say how to weigh one trace against another, and often no turn improves them all: the first turn on a straight, slack wheel has to add a little wobble. So "improve" means that the *error* falls. That's one number on the screen, which is made from all four measurements. An advised turn can make one trace a little worse while the error falls, and adds a fault if every other helpful turn does as much harm. The coach doesn't warn of that. Should it, or should it plan several turns ahead?
+- The measurement that advice is "mainly for" gains when its total around the rim falls. Its heading shows the worst reading, and about 1 advised turn in 30 makes that worse, as when tightening one slack spoke slackens another. Should the coach name no measurement then?
+- Readings are drawn over the gauge's line, so traces of one or two rows can hide all of it. The chosen spoke's name stays marked. Should the line cover the readings instead?
+- A spoke's name wraps around the screen's edge, as the rim does, so R18 can read as "R1" on the right and "8" on the left. Should such a name be left out?
 
 ## Rules that must always hold
 1. My wheel passes exactly when its wobble, hop, centering and tension are all within tolerance. A straight rim on slack spokes never passes.
@@ -17,7 +20,7 @@
 - A nipple goes 10 quarter turns looser than perfect, and 8 tighter. A turn past that is refused with a message, and the wheel stays as it was.
 - Choosing or turning a spoke stops the wheel. A turn while it spins goes to the spoke nearest the gauge.
 - The verdict follows each turn. Any spoke under 80% is called dangerously slack.
-- Lengths and percentages are rounded away from perfect, so a reading that fails never looks as if it passes.
+- Lengths and percentages are rounded away from perfect, so a reading that fails never looks as if it passes. The gauge's kgf is worked out from the rounded percentage.
 - Of the safe turns that lower the error, the coach keeps to those that do least harm, and picks the one that leaves least out of tolerance.
 - Advice is "mainly for" a measurement whose part of the error falls. Of those, it's the one that comes furthest toward its tolerance, or else the one whose part falls most.
 - Advice stays on the screen until a spoke is turned or a lesson is opened.
