@@ -57,7 +57,7 @@ pub fn advise(wheel: Wheel) -> Advice? {
   helpful = helpful_turns(wheel)
   proof if helpful.is_empty() { never_stuck.wheel_with_no_good_turn_passes(wheel) }
 
-  // What's out of tolerance comes first, so that the coach doesn't polish a trace that passes.
+  // Among the least harmful, mending what's out of tolerance comes before polishing what passes.
   least_harmful(wheel, helpful).min_by(advice => (excess(advice.outcome), error(advice.outcome)))
 }
 
