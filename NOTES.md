@@ -1,8 +1,6 @@
 # Notes
 
 ## Open questions about the spec
-- "The coach's advice must really improve the wheel" doesn't say how to weigh one trace against another, and often no turn improves them all: the first turn on a straight, slack wheel has to add a little wobble. So "improve" means that the *error* falls. That's one number on the screen, which is made from all four measurements. An advised turn can make one trace a little worse while the error falls, and adds a fault if every other helpful turn does as much harm. The coach doesn't warn of that. Should it, or should it plan several turns ahead?
-- The measurement that advice is "mainly for" gains when its total around the rim falls. Its heading shows the worst reading, and about 1 advised turn in 30 makes that worse, as when tightening one slack spoke slackens another. Should the coach name no measurement then?
 - Readings are drawn over the gauge's line, so traces of one or two rows can hide all of it. The chosen spoke's name stays marked. Should the line cover the readings instead?
 - A spoke's name wraps around the screen's edge, as the rim does, so R18 can read as "R1" on the right and "8" on the left. Should such a name be left out?
 
@@ -15,15 +13,20 @@
 6. Tightening a spoke pulls the nearby rim toward that spoke's side and toward the hub, and changes its neighbors' tension.
 7. The screen tells me that the model is simplified, even with help open.
 8. The traces show the wheel that's in the stand, with each spoke's reading above its name. If there's no room for them, I'm told so.
+9. If I follow the coach, no spoke goes slack or overtight, and no new fault appears, unless I was warned of it. Everything that I was warned of does happen.
 
 ## Other rules
 - A nipple goes 10 quarter turns looser than perfect, and 8 tighter. A turn past that is refused with a message, and the wheel stays as it was.
 - Choosing or turning a spoke stops the wheel. A turn while it spins goes to the spoke nearest the gauge.
 - The verdict follows each turn. Any spoke under 80% is called dangerously slack.
 - Lengths and percentages are rounded away from perfect, so a reading that fails never looks as if it passes. The gauge's kgf is worked out from the rounded percentage.
+- To "improve" a wheel is to lower its error. The coach doesn't plan ahead, so its turn can make a reading worse, or have a cost.
 - Of the safe turns that lower the error, the coach keeps to those that do least harm, and picks the one that leaves least out of tolerance.
-- Advice is "mainly for" a measurement whose part of the error falls. Of those, it's the one that comes furthest toward its tolerance, or else the one whose part falls most.
-- Advice stays on the screen until a spoke is turned or a lesson is opened.
+- Advice is "mainly for" a measurement whose part of the error falls. Of those, it's the one that comes furthest toward its tolerance, or else the one whose part falls most. That goes by its total around the rim, even if its worst reading gets worse.
+- A turn's costs are each spoke that it makes slack or overtight, even if others already are, and each fault of wobble, hop or centering that it adds. No other worse reading is a cost.
+- Advice that has costs comes under a warning, which names each spoke and gives the verdict's word for each fault. After that turn, the coach says what it cost in place of "good", and still says how far the error fell.
+- Advice and its warning stay on the screen until a spoke is turned or a lesson is opened. The traces don't move when either comes or goes.
+- On a screen that's too small for the traces, the gauge's line of readings gives way to a warning, or to what a turn cost.
 - Every lesson is open from the start, and always begins with the same wheel. Each keeps its wheel until it's restarted, and has a check mark while that passes. Nothing is saved after quitting.
 - Help begins with how to leave it and what the model leaves out. If it doesn't fit, Page Up and Page Down scroll it.
 - A trace's scale widens when a reading needs the room, and is never narrower than at the start of the lesson.

@@ -5,7 +5,7 @@ Straighten a simulated bicycle wheel, one quarter turn at a time. The rim is unr
     stet build
     tmp/main
 
-It's best on a terminal of 80 by 24 or more, and needs a font with braille characters. The traces need at least 80 by 14, 56 by 18 or 40 by 21. A smaller screen says that it's too small, and shows only words.
+It's best on a terminal of 80 by 24 or more, and needs a font with braille characters. The traces need at least 80 by 15, 56 by 20 or 40 by 23. A smaller screen says that it's too small, and shows only words.
 
 | Key | What it does |
 |-|-|
@@ -14,7 +14,7 @@ It's best on a terminal of 80 by 24 or more, and needs a font with braille chara
 | [ ] | Brings the next spoke on the same side |
 | t or ↑ | Tightens the spoke at the gauge a quarter turn |
 | l or ↓ | Loosens it a quarter turn |
-| c | Asks the coach, who brings the spoke to the gauge |
+| c | Asks the coach, who brings the spoke to the gauge, and warns of what the turn will cost |
 | n, p, 1 to 7 | Opens the next lesson, the previous one, or any one |
 | R | Restarts the lesson |
 | ? | Shows help |
@@ -42,7 +42,8 @@ These hold for every wheel, on either hub.
 - The coach's turn can always be made, and lowers the error. It never loosens a slack spoke or tightens an overtight one.
 - No other such turn does less harm. The harms are, worst first: taking the turned spoke out of tolerance, making a wheel slack or overtight that wasn't, and giving it any other new fault. So advice can still add a fault if nothing better is on offer, and on a wheel that already has a slack or an overtight spoke, it can make a neighbor so too.
 - The measurement that the advice is "mainly for" adds less to the error after the turn than before. That's its total around the rim, so one of its readings may still get worse.
-- The advice that the stand holds always keeps those rules, for the wheel as it is now. The coach only says that there's nothing to turn while the wheel passes, and only praises a turn if the error is now below the one that it quotes.
+- The advice that the stand holds always keeps those rules, for the wheel as it is now. The coach only says that there's nothing to turn while the wheel passes, and only says that the error fell if it did.
+- The costs that the stand works out for its advice are exactly the spokes that the turn will make slack or overtight, and the faults of wobble, hop or centering that it will add. If there are none, the wheel gains no fault. Making that turn reports the same costs, and any other turn reports none. Putting them in words is only tested.
 - Any turn can be taken back, and that gives exactly the same wheel. Nothing that the stand does changes a wheel but a turn or a restart, and those leave the other lessons' wheels alone.
 - Tightening a spoke pulls the rim toward its side and toward the hub, for three spokes each way. It raises the tension of that spoke and the two beside it, and lowers that of the next two. No tension ever falls to zero.
 
@@ -54,7 +55,8 @@ The proof that the coach always has advice rests on a table of numbers for each 
 - How far a quarter turn moves the rim and changes the tensions.
 - Which of the least harmful turns the coach picks, and which of the measurements that gain it names.
 - That the traces show the wheel in the stand. Tests read the dots back off the screen, on generated wheels at 64 to 133 columns, and check each spoke's height and color above its name.
-- The words on the screen: the headings, the readings, the verdict with its reasons, and the advice. Any screen with traces has every reading, the error, the verdict and the advice in full. Under 80 columns, the limits, the lessons' tabs and title, and the kgf may be cut. Without traces, the verdict and the advice are whole down to 80 by 7 or 40 by 13.
+- The words on the screen: the headings, the readings, the verdict with its reasons, and the advice with its warning. Any screen with traces has every reading, the error, the verdict, the advice and the warning in full. Under 80 columns, the limits, the lessons' tabs and title, and the kgf may be cut. Without traces, the verdict, the advice and the warning are whole down to 80 by 7 or 40 by 13.
+- That the warning on the screen, and what the coach says after the turn, name just what went out of tolerance, and that the traces don't jump.
 - That "Simplified model" is on any screen of 16 columns or more, even with help open.
 - The lessons and the keys. One test passes all seven lessons by doing just what the screen says.
 
@@ -63,7 +65,7 @@ The proof that the coach always has advice rests on a table of numbers for each 
 |-|-|
 | wheel.stet | The physical model |
 | inspection.stet, score.stet | The tolerances and faults, and the error |
-| coach.stet, harm.stet | The advice, and what it avoids |
+| coach.stet, harm.stet | The advice, what it avoids, and what it costs |
 | lessons.stet | The wheels to practice on |
 | coach_proof/ | The proof that the coach is never stuck |
 | app.stet, rotation.stet | The state of the stand |

@@ -1,6 +1,7 @@
 // The state of the truing stand, and what the apprentice can do to it. This module knows nothing
 // about the screen.
 import ./coach { Advice }
+import ./harm { Cost, cost_of }
 import ./inspection { passes }
 import ./lessons { Lesson }
 import ./rotation { Rotation }
@@ -13,7 +14,7 @@ pub type Message =
   | end_of_thread(Turn)
   | advice(Advice)
   | no_advice_needed
-  | advice_followed(error_before: Int)
+  | advice_followed(before: Wheel)
 
 pub type App {
   pub readonly lesson: Lesson = :loose_spoke,
@@ -31,9 +32,12 @@ pub type App {
     advice.is_safe(@wheel()) and advice.does_least_harm(@wheel())
   }
 
-  // The coach only calls a wheel finished while it passes, and only praises a turn that helped.
+  // The coach only calls a wheel finished while it passes, and only says that the error fell if it
+  // did.
   claim if @message is :no_advice_needed { passes(@wheel()) }
-  claim if @message is :advice_followed(before) { score.described_error(@wheel()) < before }
+  claim if @message is :advice_followed(before) {
+    score.described_error(@wheel()) < score.described_error(before)
+  }
 
   // **Only a turn or a restart changes a wheel,** and only the one that's in the stand.
   claim every method except [turn, restart_lesson] {
@@ -53,6 +57,20 @@ pub fn App.wheel_for(self, lesson: Lesson) -> Wheel {
 
 // The wheel that's in the stand.
 pub fn App.wheel(self) -> Wheel { @wheel_for(@lesson) }
+
+// What the advice on show will cost, or what the advice that was just followed did cost.
+pub fn App.cost(self) -> Cost {
+  // **The warning** is of just what the advised turn would take out of tolerance.
+  claim if @message is :advice(advice) {
+    @wheel().turned(advice.turn) is some(after) and result.is_exact(@wheel(), after)
+  }
+
+  match @message {
+    :advice(advice) => cost_of(@wheel(), advice.outcome)
+    :advice_followed(before) => cost_of(before, @wheel())
+    else => Cost {}
+  }
+}
 
 pub fn App.open(edit self, lesson: Lesson) {
   (@lesson, @rotation, @message) = (lesson, Rotation.new(), :briefing)
@@ -80,6 +98,15 @@ pub fn App.turn(edit self, direction: Direction) {
     == ((old self).wheel().turned(Turn { spoke: @rotation.spoke, direction })
       else (old self).wheel())
 
+  // **A warning comes true.** The advised turn is reported with the cost that was warned of, and
+  // any other turn with none.
+  claim if old @message is :advice(advice)
+      and advice.turn == (Turn { spoke: @rotation.spoke, direction }) {
+    @message == :advice_followed((old self).wheel()) and @cost() == (old self).cost()
+  } else {
+    @message is :briefing | :end_of_thread(_) and @cost().is_nothing()
+  }
+
   turn = Turn { spoke: @rotation.spoke, direction }
   @rotation.stop_at(turn.spoke)
   after = @wheel().turned(turn) else {
@@ -88,7 +115,7 @@ pub fn App.turn(edit self, direction: Direction) {
   }
 
   was_advised = @message is :advice(advice) and advice.turn == turn
-  @message = if was_advised { :advice_followed(score.error(@wheel())) } else { :briefing }
+  @message = if was_advised { :advice_followed(@wheel()) } else { :briefing }
   @worked_on[@lesson] = after
 }
 

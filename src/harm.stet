@@ -1,6 +1,6 @@
 // What a quarter turn spoils. Even one that lowers the error can take a reading out of tolerance.
-import ./inspection { Fault, has_fault, is_overtight, is_slack }
-import ./wheel { Turn, Wheel }
+import ./inspection { Fault, faults, has_fault, is_overtight, is_slack }
+import ./wheel { Spoke, Turn, Wheel, all_spokes }
 
 pub table Harm      | severity: Int {
   harmless          | 0
@@ -41,6 +41,47 @@ pub fn is_too_far(wheel: Wheel, turn: Turn) -> Bool {
   match turn.direction {
     :loosen => is_slack(wheel, turn.spoke)
     :tighten => is_overtight(wheel, turn.spoke)
+  }
+}
+
+// What a turn takes out of tolerance, which the apprentice is warned of. A Harm only ranks turns,
+// and overlooks one more slack spoke on a wheel that already has some. This lists every one.
+pub data Cost { slack: List<Spoke> = [], overtight: List<Spoke> = [], rim: List<Fault> = [] }
+
+pub fn Cost.is_nothing(self) -> Bool {
+  @slack.is_empty() and @overtight.is_empty() and @rim.is_empty()
+}
+
+// It has all that went out of tolerance between these two wheels, and nothing else.
+pub spec fn Cost.is_exact(self, before: Wheel, after: Wheel) -> Bool {
+  (every spoke: Spoke {
+    @slack.has(spoke) == (after.tension(spoke) < 800 <= before.tension(spoke))
+      and @overtight.has(spoke) == (before.tension(spoke) <= 1200 < after.tension(spoke))
+  })
+    and every fault: Fault {
+      @rim.has(fault)
+        == (fault is :wobble | :hop | :off_center
+          and faults(after).has(fault)
+          and not faults(before).has(fault))
+    }
+}
+
+pub fn cost_of(before: Wheel, after: Wheel) -> Cost {
+  claim result.is_exact(before, after)
+
+  // **No surprises.** If there's nothing to warn of, the verdict gains no reason of any kind.
+  claim if result.is_nothing() {
+    every fault in faults(after) { faults(before).has(fault) }
+  }
+
+  Cost {
+    slack: all_spokes.filter(spoke => is_slack(after, spoke) and not is_slack(before, spoke)),
+    overtight: all_spokes.filter(
+      spoke => is_overtight(after, spoke) and not is_overtight(before, spoke)
+    ),
+    rim: Fault.all.filter(
+      fault => fault is not :slack | :overtight and is_new(fault, before, after)
+    ),
   }
 }
 

@@ -1,10 +1,11 @@
 // Which arrangement of the screen fits the terminal.
 
 // At its least size, each has room for the longest words, and for one row of each trace.
-pub table Layout | least_columns: Size | least_rows: Size | gauge_rows: Size | message_rows: Size {
-  wide           | 80                  | 14               | 1                | 2
-  medium         | 56                  | 18               | 1                | 4
-  narrow         | 40                  | 21               | 2                | 4
+pub table Layout | least_columns: Size | least_rows: Size | gauge_rows: Size | verdict_rows: Size
+    | message_rows: Size {
+  wide   | 80 | 15 | 1 | 1 | 3
+  medium | 56 | 20 | 1 | 2 | 6
+  narrow | 40 | 23 | 2 | 3 | 6
 }
 
 // Returns none if there's no room for the traces.

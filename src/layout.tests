@@ -36,7 +36,7 @@ fn expect_usable(edit stand: Stand, columns: Int, rows: Int) {
   screen = stand.press("")
   words = in_one_line(screen)
   has_traces = ["Wobble", "Hop", "Tension"].all(heading => has_trace_under(screen, heading))
-  if [(80, 14), (56, 18), (40, 21)].any(size => columns >= size.0 and rows >= size.1) {
+  if [(80, 15), (56, 20), (40, 23)].any(size => columns >= size.0 and rows >= size.1) {
     expect has_traces
   }
 
@@ -46,6 +46,7 @@ fn expect_usable(edit stand: Stand, columns: Int, rows: Int) {
     expect words.contains("Error {wording.error_text(stand.app.wheel())} ")
     expect words.contains(wording.reasons(stand.app.wheel()))
     expect words.contains(in_one_line(wording.message(stand.app))) and words.contains("q quit")
+    if wording.warning(stand.app) is some(warning) { expect words.contains(warning) }
   }
 }
 
@@ -60,7 +61,7 @@ test "a screen has the traces and every reading, or says that it's too small" (
   set_time_limit(120s)
   var stand = Stand.holding(lesson, nipples)
   if is_coached { stand.app.ask_coach() }
-  for rows in 2..=22 { expect_usable(edit stand, columns, rows) }
+  for rows in 2..=24 { expect_usable(edit stand, columns, rows) }
 }
 
 test "the smallest screens have room for five reasons, with any briefing or with advice" {
@@ -70,7 +71,7 @@ test "the smallest screens have room for five reasons, with any briefing or with
   expect wording.reasons(stand.app.wheel())
     == "21 spokes dangerously slack, 11 spokes overtight, wobble, hop, off center"
   _ = stand.press(each("", "c]"))
-  for (columns, rows) in [(80, 14), (56, 18), (40, 21), (80, 7), (40, 13)] {
+  for (columns, rows) in [(80, 15), (56, 20), (40, 23), (80, 7), (40, 13)] {
     expect_usable(edit stand, columns, rows)
     expect_usable(edit stand, columns - 1, rows)
     expect_usable(edit stand, columns, rows - 1)

@@ -178,7 +178,7 @@ test "the traces show the wheel in the stand, however it's been turned and where
 }
 
 test "the gauge's line is above the marked name of the spoke that a key would turn" (spoke: Spoke) {
-  var stand = Stand.new(each((56, 18), (80, 24)))
+  var stand = Stand.new(each((56, 20), (80, 24)))
   stand.app.move_by(i8(spoke))
   for _ in 0..8 { stand.app.tick() }
   frame = stand.frame()

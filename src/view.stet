@@ -44,22 +44,27 @@ pub fn show(edit app: App) {
   if app.rotation.is_moving() and ui.every("spin", tick) { app.tick() }
 }
 
-// The gauge's line and the message keep their heights whatever they say, so that the traces don't
-// jump.
+// The gauge's line, the verdict and the message keep their heights whatever they say, so that the
+// traces don't jump.
 fn with_traces(app: App, layout: Layout) {
   traces.show(app, layout)
   ui.column(height: :fixed(layout.gauge_rows), () => gauge_line(app, is_brief: layout is :medium))
-  verdict(app)
-  ui.column(height: :fixed(layout.message_rows), () => ui.text(wording.message(app)))
+  ui.column(height: :fixed(layout.verdict_rows), () => verdict(app))
+  ui.column(height: :fixed(layout.message_rows), () => message(app))
 }
 
-// The headings get whatever room is left.
+// The headings get whatever room is left. So does the gauge's line, when there's a cost to tell of.
 fn words_only(app: App) {
   ui.label("Too small for the traces. Try 80 by 24.", style: Style { reverse: true })
-  ui.with_size((_, _) => traces.show_headings(app.wheel()))
-  gauge_line(app)
+  has_cost = not app.cost().is_nothing()
+  ui.with_size((_, _) => {
+    ui.with_size((_, _) => traces.show_headings(app.wheel()))
+    if has_cost { gauge_line(app) }
+  })
+
+  if not has_cost { gauge_line(app) }
   verdict(app)
-  ui.text(wording.message(app))
+  message(app)
 }
 
 fn handle_keys(edit app: App) {
@@ -135,6 +140,17 @@ fn verdict(app: App) {
     Run { text: " {word} ", style: Style { color, bold: true, reverse: true } },
     Run { text: " {wording.reasons(app.wheel())}", style: Style { color, bold: true } },
   ])
+}
+
+// A warning comes first, so that a screen that cuts the message short can't show advice without it.
+fn message(app: App) {
+  var runs = List<Run>()
+  if wording.warning(app) is some(warning) {
+    runs.push(Run { text: "{warning}\n", style: Style { color: bad_color, bold: true } })
+  }
+
+  runs.push(Run { text: wording.message(app) })
+  ui.styled_text(runs)
 }
 
 fn key_line() {

@@ -98,7 +98,7 @@ test "the straight, slack wheel fails with its reason, and passes after two laps
 test "the off-center wheel shows where the hub is, until it's centered" {
   var stand = Stand.new()
   screen = stand.press("7")
-  expect screen.contains("FAIL  off center") and screen.contains("hub's middle ⡀")
+  expect screen.contains("FAIL  off center") and screen.contains("hub's middle ⠁")
   expect screen.contains("Center ✗ 1.28 mm left") and screen.contains("of 80 kgf L, 120 kgf R")
   centered = stand.press("ll]".repeat(16) + right + "t]".repeat(16))
   expect centered.contains("It's perfect.\nPress 1 to go back") and not centered.contains("hub")

@@ -1,6 +1,7 @@
 // Measurements and messages in words.
 import ./app { App }
 import ./coach { Advice }
+import ./harm { Cost }
 import ./inspection { Fault, faults, is_overtight, is_slack, passes }
 import ./lessons { Lesson }
 import ./plot { spoke_name }
@@ -87,8 +88,7 @@ pub fn message(app: App) -> Text {
     :advice_followed(before) => if passes(app.wheel()) {
       what_next(app)
     } else {
-      "Coach: good. The error fell from {before.with_commas()} to {error_text(app.wheel())}.\n"
-        + "Carry on, or press c to ask again."
+      followed_text(app, before)
     }
     :end_of_thread(turn) => match turn.direction {
       :tighten => "{spoke_name(turn.spoke)} won't go any tighter. Its nipple would strip."
@@ -117,6 +117,32 @@ fn advice_text(app: App, advice: Advice) -> Text {
     + "mainly for the {advice.main_benefit(wheel).name}.\n"
     + "{prompt}, and the error will fall from {error_text(wheel)} to {error_text(advice.outcome)}."
 }
+
+// The line that goes above advice that has a cost. The longest fits in 80 columns.
+pub fn warning(app: App) -> Text? {
+  cost = app.cost()
+  if app.message is not :advice(_) or cost.is_nothing() { return none }
+  "Warning: expect {cost_text(app.wheel(), cost)}."
+}
+
+fn followed_text(app: App, before: Wheel) -> Text {
+  (wheel, cost) = (app.wheel(), app.cost())
+  fall = "The error fell from {error_text(before)} to {error_text(wheel)}."
+  prompt = "Carry on, or press c to ask again."
+  if cost.is_nothing() { return "Coach: good. {fall}\n{prompt}" }
+  "Coach: the cost was as expected: {cost_text(wheel, cost, verb: "went ")}.\n{fall} {prompt}"
+}
+
+// A list such as "L11 L15 slack, R12 overtight, wobble".
+fn cost_text(wheel: Wheel, cost: Cost, verb: Str = "") -> Text {
+  var items = List<Text>()
+  if not cost.slack.is_empty() { items.push("{names(cost.slack)} {verb}slack") }
+  if not cost.overtight.is_empty() { items.push("{names(cost.overtight)} {verb}overtight") }
+  for fault in cost.rim { items.push(reason(wheel, fault)) }
+  items.join(", ")
+}
+
+fn names(spokes: [Spoke]) -> Text { spokes.map(spoke => spoke_name(spoke)).join(" ") }
 
 fn what_next(app: App) -> Text {
   unfinished = Lesson.all.first_where(lesson => not passes(app.wheel_for(lesson)))
