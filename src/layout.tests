@@ -1,11 +1,9 @@
 // What an apprentice can see on screens of every size.
 import ./app { App }
 import ./lessons { Lesson }
-import ./stand { Stand, name_of }
+import ./stand { Stand, in_one_line, name_of }
 import ./wheel { Nipple }
 import ./wording
-
-fn in_one_line(text: Str) -> Text { text.words().list().join(" ") }
 
 // A trace's top rows may have nothing but the gauge's line.
 fn has_trace_under(screen: Str, heading: Str) -> Bool {
@@ -75,5 +73,21 @@ test "the smallest screens have room for five reasons, with any briefing or with
     expect_usable(edit stand, columns, rows)
     expect_usable(edit stand, columns - 1, rows)
     expect_usable(edit stand, columns, rows - 1)
+  }
+}
+
+test "the smallest screens have room for five reasons, with a warning and then with its cost" {
+  set_time_limit(120s)
+  nipples: [Nipple; 32] = [
+    5, 4, -5, 4, -6, -6, 6, 5, 4, 2, -3, 6, -3, 2, -3, 5,
+    3, 5, 1, -3, 4, 0, 4, -3, 0, 4, -3, 5, 1, -3, 0, -1,
+  ]
+  var stand = Stand.holding(:slack, nipples)
+  advised = stand.press("c")
+  expect advised.contains("Warning: ") and advised.contains("overtight, wobble, hop, off center")
+  (keys, words) = each(("", "Warning: "), ("]", "Warning: "), ("t", "the cost was as expected"))
+  expect stand.press(keys).contains(words)
+  for (columns, rows) in [(80, 15), (56, 20), (40, 23), (80, 7), (40, 13)] {
+    expect_usable(edit stand, columns, rows)
   }
 }

@@ -8,6 +8,8 @@ import ./wheel { Nipple, Spoke }
 
 pub fn name_of(spoke: Spoke) -> Text { "{if spoke % 2 == 0 { "L" } else { "R" }}{spoke + 1}" }
 
+pub fn in_one_line(text: Str) -> Text { text.words().list().join(" ") }
+
 pub data Stand { app: App, session: ui.Session }
 
 pub fn Stand.new(size: (Int, Int) = (80, 24)) -> Stand {

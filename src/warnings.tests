@@ -2,7 +2,7 @@
 import ./inspection { passes }
 import ./lessons { Lesson }
 import ./score
-import ./stand { Stand, name_of }
+import ./stand { Stand, in_one_line, name_of }
 import ./wheel { Nipple, Wheel, all_spokes }
 
 const right = "\x1b[C"
@@ -65,10 +65,10 @@ fn heading_rows(screen: Str) -> List<Int?> {
 fn Stand.follow_coach(edit self) -> List<Text> {
   (before, unadvised) = (@app.wheel(), @press(""))
   advised = @press("c")
-  advice = advised.words().list().join(" ")
+  advice = in_one_line(advised)
   (_, some(rest)) = advice.cut_text(" Press ") else panic("there's no advice")
   followed = @press(rest.first_bytes(1))
-  report = followed.words().list().join(" ")
+  report = in_one_line(followed)
 
   costs = troubles(@app.wheel()).difference(troubles(before)).keys().sorted()
   expect costs_after(advice, "Warning: expect ") == costs
@@ -101,5 +101,118 @@ test "whoever follows the coach is warned of all that goes wrong, and of nothing
   for _ in 0..8 {
     if passes(stand.app.wheel()) { return }
     _ = stand.follow_coach()
+  }
+}
+
+test "advice that costs nothing has no warning, and is called good" {
+  var stand = Stand.new()
+  expect stand.press("c").contains("wobble, hop\nCoach: tighten R10 ")
+  expect stand.follow_coach().is_empty()
+  expect stand.press("").contains("Coach: good. The error fell from 678 to 519.\nCarry on")
+}
+
+test "a spoke that goes overtight is a cost, though another already is" {
+  var stand = Stand.new(each((80, 24), (80, 15), (56, 20), (40, 23)))
+  stand.press_at(11, "tttt")
+  stand.press_at(26, "tttt")
+  advice = in_one_line(stand.press("c"))
+  expect advice.contains(" 1 spoke overtight") and not advice.contains("Too small")
+  expect advice.contains("Warning: expect L11 overtight. Coach: tighten R10 a quarter turn")
+  expect advice.contains("from 1,175 to 994.")
+  expect stand.follow_coach() == ["L11 overtight"]
+}
+
+// The coach is about to advise a turn that adds a wobble.
+fn stand_before_a_wobble() -> Stand {
+  var stand = Stand.new()
+  _ = stand.press("7")
+  stand.press_at(7, "ttt")
+  stand.press_at(31, "ttt")
+  expect stand.press("c").contains("Coach: loosen L3 ")
+  _ = stand.press("l")
+  stand
+}
+
+test "a warning stays with its advice while the wheel moves, and goes with it" {
+  var stand = stand_before_a_wobble()
+  warned = "\nWarning: expect wobble.\nCoach: loosen L7 "
+  advised = stand.press("c")
+  expect advised.contains(warned) and advised.contains("from 2,951 to 2,790.")
+  expect stand.press(each(right, " ")).contains(warned)
+
+  after = stand.press(each("t", "p", "R"))
+  expect not after.contains("Warning") and not after.contains("Coach")
+}
+
+test "a warned turn is still expected if the wheel was moved away and back" {
+  expect stand_before_a_wobble()
+    .press("c][l")
+    .contains("\nCoach: the cost was as expected: wobble.\nThe error fell from 2,951 to 2,790.")
+}
+
+test "only the 34th turn of the slack lesson has a cost" {
+  set_time_limit(120s)
+  var stand = Stand.new()
+  first = stand.press("5c")
+  expect first.contains("mainly for the tension") and first.contains("✗ 67%  ")
+  for number in 1..=64 {
+    expect not passes(stand.app.wheel())
+    if number == 34 {
+      advised = stand.press("c")
+      expect advised.contains("tighten L3 ") and advised.contains("from 2,206 to 2,188.")
+    }
+
+    expect stand.follow_coach() == if number == 34 { ["L1 slack"] } else { [] }
+    if number == 1 { expect stand.press("").contains("✗ 66% to ") }
+  }
+
+  expect passes(stand.app.wheel())
+}
+
+// Drawn wheels seldom have costs like these, so a search found them.
+const rare_costs: List<(Lesson, [Nipple; 32], Text)> = [
+  (
+    :off_center,
+    [
+      0, 0, 3, 0, 2, 0, 2, 0, -1, 0, 2, 0, 2, -3, 1, 0,
+      2, 2, 2, 3, 2, 0, 2, 0, 1, 1, 1, -2, 3, 0, 2, 0,
+    ],
+    "wobble, hop",
+  ),
+  (
+    :off_center,
+    [
+      0, -3, 0, -3, -1, -2, -3, -3, 0, -3, 0, -3, 0, -3, -1, -3,
+      0, 0, 0, 1, 0, -3, -2, -3, -1, -3, 0, 0, 0, -2, 0, -3,
+    ],
+    "wobble, off center",
+  ),
+  (
+    :slack,
+    [
+      1, 0, 0, 0, 0, 0, 0, -3, 0, 0, 3, -3, -3, 0, 0, 0,
+      0, 0, 1, 0, 1, 3, 0, 0, 0, 0, 0, 0, 2, 0, 0, 0,
+    ],
+    "R8 R12 slack, L11 overtight",
+  ),
+]
+
+test "several costs are all given, even on the smallest screens with traces" {
+  (lesson, nipples, costs) = each(rare_costs)
+  var stand = Stand.holding(lesson, nipples, each((80, 15), (56, 20), (40, 23)))
+  expect in_one_line(stand.press("c")).contains("Warning: expect {costs}. Coach: ")
+  _ = stand.follow_coach()
+}
+
+test "a screen that's too small for all the words never has advice without its warning" {
+  set_time_limit(120s)
+  (lesson, nipples, costs) = rare_costs[2]
+  var stand = Stand.holding(lesson, nipples)
+  _ = stand.press("c")
+  columns = each(16, 25, 40, 56, 80)
+  for rows in 1..=24 {
+    stand.session.resize((columns, rows))
+    words = in_one_line(stand.press(""))
+    expect words.contains("Warning: expect {costs}.") or not words.contains("Coach")
   }
 }

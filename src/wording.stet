@@ -118,12 +118,15 @@ fn advice_text(app: App, advice: Advice) -> Text {
     + "{prompt}, and the error will fall from {error_text(wheel)} to {error_text(advice.outcome)}."
 }
 
-// The line that goes above advice that has a cost. The longest fits in 80 columns.
+// The line that goes above advice that has a cost.
 pub fn warning(app: App) -> Text? {
   cost = app.cost()
   if app.message is not :advice(_) or cost.is_nothing() { return none }
-  "Warning: expect {cost_text(app.wheel(), cost)}."
+  warning_text(app.wheel(), cost)
 }
+
+// The longest fits in one row of 80 columns, or two of 40.
+fn warning_text(wheel: Wheel, cost: Cost) -> Text { "Warning: expect {cost_text(wheel, cost)}." }
 
 fn followed_text(app: App, before: Wheel) -> Text {
   (wheel, cost) = (app.wheel(), app.cost())
