@@ -34,6 +34,12 @@ pub fn Stand.hold(edit self, lesson: Lesson, nipples: [Nipple]) {
   }
 }
 
+// The nearest column to a spoke, when one lap fills the screen and the gauge is in the middle.
+pub fn column_of(spoke: Spoke, app: App, columns: Int) -> Int {
+  position = (8.0 * app.rotation.position()).to_int() else panic("a wheel moves in eighths")
+  (columns / 2 + ((8 * spoke - position) * columns + 128).floor_div(256)).floor_mod(columns)
+}
+
 pub fn Stand.frame(edit self) -> Frame {
   @session.render((edit provider) => with ui.View = edit provider { view.show(edit @app) })
 }
