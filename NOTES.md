@@ -1,8 +1,7 @@
 # Notes
 
 ## Open questions about the spec
-- Readings are drawn over the gauge's line, so traces of one or two rows can hide all of it. The chosen spoke's name stays marked. Should the line cover the readings instead?
-- A spoke's name wraps around the screen's edge, as the rim does, so R18 can read as "R1" on the right and "8" on the left. Should such a name be left out?
+None.
 
 ## Rules that must always hold
 1. My wheel passes exactly when its wobble, hop, centering and tension are all within tolerance. A straight rim on slack spokes never passes.
@@ -14,6 +13,7 @@
 7. The screen tells me that the model is simplified, even with help open.
 8. The traces show the wheel that's in the stand, with each spoke's reading above its name. If there's no room for them, I'm told so.
 9. If I follow the coach, no spoke goes slack or overtight, and no new fault appears, unless I was warned of it. Everything that I was warned of does happen.
+10. Every spoke name under the traces is whole, and is under its own spoke.
 
 ## Other rules
 - A nipple goes 10 quarter turns looser than perfect, and 8 tighter. A turn past that is refused with a message, and the wheel stays as it was.
@@ -29,4 +29,6 @@
 - On a screen that's too small for the traces, the gauge's line of readings gives way to a warning, or to what a turn cost.
 - Every lesson is open from the start, and always begins with the same wheel. Each keeps its wheel until it's restarted, and has a check mark while that passes. Nothing is saved after quitting.
 - Help begins with how to leave it and what the model leaves out. If it doesn't fit, Page Up and Page Down scroll it.
+- Readings are drawn on top of the gauge's line, so on a short screen they can hide all of it. The chosen spoke's name stays marked.
+- A spoke's name that doesn't fit whole at the screen's edge is left out, whether the wheel is stopped or spinning. Its readings are still drawn, and no other name moves. Under 64 columns, only every second spoke on each side is named.
 - A trace's scale widens when a reading needs the room, and is never narrower than at the start of the lesson.

@@ -55,6 +55,7 @@ The proof that the coach always has advice rests on a table of numbers for each 
 - How far a quarter turn moves the rim and changes the tensions.
 - Which of the least harmful turns the coach picks, and which of the measurements that gain it names.
 - That the traces show the wheel in the stand. Tests read the dots back off the screen, on generated wheels at 64 to 133 columns, and check each spoke's height and color above its name.
+- That every name under the traces is whole and under its own spoke, at 40 to 200 columns, whether the wheel is moving or still.
 - The words on the screen: the headings, the readings, the verdict with its reasons, and the advice with its warning. Any screen with traces has every reading, the error, the verdict, the advice and the warning in full. Under 80 columns, the limits, the lessons' tabs and title, and the kgf may be cut. Without traces, the verdict, the advice and the warning are whole down to 80 by 7 or 40 by 13.
 - That the warning on the screen, and what the coach says after the turn, name just what went out of tolerance, and that the traces don't jump.
 - That "Simplified model" is on any screen of 16 columns or more, even with help open.

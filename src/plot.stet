@@ -177,10 +177,11 @@ pub fn draw_spoke_names(edit frame: Frame, chosen: Spoke, position: F64) {
   for spoke in all_spokes {
     if (spoke / 2 - chosen / 2) % spacing != 0 { continue }
 
+    // A piece of a name could read as another spoke's.
+    (name, start) = (spoke_name(spoke), spoke_column(spoke, position, frame.columns) - 1)
+    if start < 0 or start + name.size > frame.columns { continue }
+
     style = Style { color: side_color(side_of(spoke)), reverse: spoke == chosen }
-    start = spoke_column(spoke, position, frame.columns) - 1
-    for index, char in spoke_name(spoke).char_list() {
-      frame.put((start + index).floor_mod(frame.columns), spoke % 2, "{char}", style)
-    }
+    frame.put(start, spoke % 2, name, style)
   }
 }

@@ -43,7 +43,7 @@ test "the range has room for the trace, and for its band when that's off center"
     == Range { low: -500, high: 150 }
 }
 
-test "80 columns name every spoke, with the chosen one at the gauge" {
+test "80 columns name neighboring spokes, with the chosen one at the gauge" {
   var frame = Frame.new((80, 2))
   draw_spoke_names(edit frame, 9, 9.0)
   expect frame.text().lines()[1].find_bytes("R10") == 39

@@ -2,7 +2,7 @@
 // its heading, and a spoke by its name. They use none of the drawing code to say what's right.
 import extra/tui { Color, Frame }
 import ./lessons { Lesson }
-import ./stand { Stand, name_of }
+import ./stand { Stand, column_of, name_of }
 import ./wheel { Nipple, Spoke }
 
 // One braille dot, counted from the top left of its trace.
@@ -41,12 +41,11 @@ fn row_starting(frame: Frame, words: Str) -> Int {
   frame.text().lines().find_where(line => line.starts_with(words)) else panic("no row has {words}")
 }
 
-// The column that a spoke's name is centered on. A name may wrap around the screen's edge.
-fn column_named(frame: Frame, spoke: Spoke) -> Int {
+// The column that a spoke's name is centered on, if it's named.
+fn column_named(frame: Frame, spoke: Spoke) -> Int? {
   row = row_starting(frame, "Gauge at") - 2 + spoke % 2
-  names = frame.text().lines()[row].pad_end(frame.columns).repeat(2)
-  name = "{name_of(spoke)} "
-  ((names.find_bytes(name) else panic("{name}isn't named")) + 1) % frame.columns
+  start = "{frame.text().lines()[row]} ".find_bytes("{name_of(spoke)} ") else return none
+  start + 1
 }
 
 // Unicode numbers a braille cell's dots in this order, as (across, down).
@@ -142,7 +141,9 @@ fn expect_trace(frame: Frame, panel: Panel, app: App) {
 
   width = 2 * frame.columns
   for spoke in all_spokes {
-    column = column_named(frame, spoke)
+    // A spoke at the screen's very edge may have no name, but it still has its readings.
+    column = column_of(spoke, app, frame.columns)
+    if 0 < column < frame.columns - 1 { expect column_named(frame, spoke) == column }
     if panel is :tension {
       expect_bar(readings, scale, shown, spoke, column)
     } else {
@@ -162,6 +163,14 @@ test "in each lesson, every trace shows each spoke's reading above its name, as 
   _ = stand.press("{each(1..=7)}")
   expect_traces(edit stand)
   _ = stand.wait(13)
+  expect_traces(edit stand)
+}
+
+test "a spoke whose name is left out still has its readings" {
+  var stand = Stand.new()
+  _ = stand.press("c")
+  _ = stand.wait(8)
+  expect column_named(stand.frame(), 25) is none and column_of(25, stand.app, 80) == 0
   expect_traces(edit stand)
 }
 
