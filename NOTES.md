@@ -14,6 +14,8 @@ None.
 8. The traces show the wheel that's in the stand, with each spoke's reading above its name. If there's no room for them, I'm told so.
 9. If I follow the coach, no spoke goes slack or overtight, and no new fault appears, unless I was warned of it. Everything that I was warned of does happen.
 10. Every spoke name under the traces is whole, and is under its own spoke.
+11. My card and my printed line give exactly the grade that my wheel had earned when I handed it in, and the turns and hints that I had used.
+12. A job's number always gives me the same wheel, which fails at first and can be passed.
 
 ## Other rules
 - A nipple goes 10 quarter turns looser than perfect, and 8 tighter. A turn past that is refused with a message, and the wheel stays as it was.
@@ -25,10 +27,20 @@ None.
 - Advice is "mainly for" a measurement whose part of the error falls. Of those, it's the one that comes furthest toward its tolerance, or else the one whose part falls most. That goes by its total around the rim, even if its worst reading gets worse.
 - A turn's costs are each spoke that it makes slack or overtight, even if others already are, and each fault of wobble, hop or centering that it adds. No other worse reading is a cost.
 - Advice that has costs comes under a warning, which names each spoke and gives the verdict's word for each fault. After that turn, the coach says what it cost in place of "good", and still says how far the error fell.
-- Advice and its warning stay on the screen until a spoke is turned or a lesson is opened. The traces don't move when either comes or goes.
+- Advice and its warning stay on the screen until a spoke is turned, or a lesson or a job is opened. The traces don't move when either comes or goes.
 - On a screen that's too small for the traces, the gauge's line of readings gives way to a warning, or to what a turn cost.
-- Every lesson is open from the start, and always begins with the same wheel. Each keeps its wheel until it's restarted, and has a check mark while that passes. Nothing is saved after quitting.
+- Every lesson is open from the start, and always begins with the same wheel. Each lesson and job keeps its wheel until it's restarted, and a lesson has a check mark while that passes. Nothing is saved after quitting.
 - Help begins with how to leave it and what the model leaves out. If it doesn't fit, Page Up and Page Down scroll it.
 - Readings are drawn on top of the gauge's line, so on a short screen they can hide all of it. The chosen spoke's name stays marked.
 - A spoke's name that doesn't fit whole at the screen's edge is left out, whether the wheel is stopped or spinning. Its readings are still drawn, and no other name moves. Under 64 columns, only every second spoke on each side is named.
-- A trace's scale widens when a reading needs the room, and is never narrower than at the start of the lesson.
+- A trace's scale widens when a reading needs the room, and is never narrower than at the start of the lesson or job.
+- A job is a mix of loose spokes, tight spokes, a wobble, a high or flat spot, general slackness and an off-center rim, anywhere around the wheel, over slightly uneven tension. Among jobs 1 to 100, each of the verdict's five reasons is present in at least ten, and absent in at least ten.
+- A job's title and briefing give its number, and front or rear, and not what's wrong. Under 80 columns, its title takes the place of the lessons' tabs.
+- n and p go through the lessons or through the jobs, and never from one to the other. They do nothing at the ends.
+- While j asks for a number, only digits, Backspace, Enter, Esc and Ctrl-C work. A fifth digit is ignored, and leading zeros count as digits. Zero is refused with a message, and the question stays up. So is Enter alone, once every job has been opened. A restarted job still counts as opened.
+- Every quarter turn counts, even one that turns a spoke back, but a refused turn doesn't. A hint is a press of c that gives advice, unless that advice is already on show. R sets the turns to zero, but keeps the hints.
+- A card lists each measurement that misses the next grade up, with its worst reading and that limit, and no other. For tension, that's the lowest, the highest or both. A Fail also gives the verdict's reasons.
+- While the card is up, only Esc, h, q and Ctrl-C work. The wheel waits behind the card and behind j's question, so closing either leaves it, and any advice, as they were.
+- The typed number and the card show in full on any screen with traces.
+- The message on a passing wheel mentions h. The coach still stops at a pass.
+- A wheel's printed line comes from its latest card, even if an earlier one was better. Later turns or restarts don't alter it. The lines are printed if a signal stops the program, too.
