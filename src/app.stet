@@ -16,10 +16,13 @@ pub type Message =
   | no_advice_needed
   | advice_followed(before: Wheel)
 
+// How far the apprentice has got with one wheel.
+pub data Work { wheel: Wheel, turns: Int = 0, hints: Int = 0 }
+
 pub type App {
   pub readonly lesson: Lesson = :loose_spoke,
   // The wheels that have been worked on. Leaving a lesson doesn't lose its work.
-  worked_on: Map<Lesson, Wheel> = Map(),
+  worked_on: Map<Lesson, Work> = Map(),
   pub readonly rotation: Rotation = Rotation.new(),
   pub readonly message: Message = :briefing,
   pub readonly is_help_open: Bool = false,
@@ -45,15 +48,27 @@ pub type App {
   }
   claim every method {
     every lesson: Lesson {
-      if lesson != old @lesson { @wheel_for(lesson) == (old self).wheel_for(lesson) }
+      if lesson != old @lesson { @work_on(lesson) == (old self).work_on(lesson) }
     }
+  }
+
+  // **Nothing else is counted** as a turn or as a hint.
+  claim every method except [turn, restart_lesson] {
+    every lesson: Lesson { @work_on(lesson).turns == (old self).work_on(lesson).turns }
+  }
+  claim every method except [ask_coach] {
+    every lesson: Lesson { @work_on(lesson).hints == (old self).work_on(lesson).hints }
   }
 
 pub fn App.new() -> App { App {} }
 
-pub fn App.wheel_for(self, lesson: Lesson) -> Wheel {
-  @worked_on.get(lesson) else lesson.starting_wheel()
+pub fn App.work_on(self, lesson: Lesson) -> Work {
+  @worked_on.get(lesson) else Work { wheel: lesson.starting_wheel() }
 }
+
+pub fn App.work(self) -> Work { @work_on(@lesson) }
+
+pub fn App.wheel_for(self, lesson: Lesson) -> Wheel { @work_on(lesson).wheel }
 
 // The wheel that's in the stand.
 pub fn App.wheel(self) -> Wheel { @wheel_for(@lesson) }
@@ -78,9 +93,10 @@ pub fn App.open(edit self, lesson: Lesson) {
 
 pub fn App.restart_lesson(edit self) {
   claim @lesson == old @lesson and @wheel() == @lesson.starting_wheel()
+  claim @work().turns == 0
 
   @open(@lesson)
-  _ = @worked_on.swap_remove(@lesson)
+  @worked_on[@lesson] = Work { ..@work(), wheel: @lesson.starting_wheel(), turns: 0 }
 }
 
 pub fn App.toggle_help(edit self) { @is_help_open = not @is_help_open }
@@ -97,6 +113,10 @@ pub fn App.turn(edit self, direction: Direction) {
   claim @wheel()
     == ((old self).wheel().turned(Turn { spoke: @rotation.spoke, direction })
       else (old self).wheel())
+
+  // **Every turn counts,** unless it's refused.
+  claim @work().turns
+    == (old self).work().turns + if @wheel() == (old self).wheel() { 0 } else { 1 }
 
   // **A warning comes true.** The advised turn is reported with the cost that was warned of, and
   // any other turn with none.
@@ -116,7 +136,7 @@ pub fn App.turn(edit self, direction: Direction) {
 
   was_advised = @message is :advice(advice) and advice.turn == turn
   @message = if was_advised { :advice_followed(@wheel()) } else { :briefing }
-  @worked_on[@lesson] = after
+  @worked_on[@lesson] = Work { ..@work(), wheel: after, turns: @work().turns + 1 }
 }
 
 // The coach brings the spoke to the gauge, but leaves the turn to the apprentice.
@@ -127,7 +147,16 @@ pub fn App.ask_coach(edit self) {
     @rotation.spoke == advice.turn.spoke and not @rotation.is_spinning
   }
 
+  // **A hint** is advice that wasn't already on show.
+  claim @work().hints
+    == (old self).work().hints
+      + if @message is :advice(_) and old @message is not :advice(_) { 1 } else { 0 }
+
   if coach.advise(@wheel()) is some(advice) {
+    if @message is not :advice(_) {
+      @worked_on[@lesson] = Work { ..@work(), hints: @work().hints + 1 }
+    }
+
     @rotation.stop_at(advice.turn.spoke)
     @message = :advice(advice)
   } else {
