@@ -1,6 +1,7 @@
 // The state of the truing stand, and what the apprentice can do to it. This module knows nothing
 // about the screen.
 import ./coach { Advice }
+import ./grades { Grade, grade_of }
 import ./harm { Cost, cost_of }
 import ./inspection { passes }
 import ./lessons { Lesson }
@@ -19,13 +20,19 @@ pub type Message =
 // How far the apprentice has got with one wheel.
 pub data Work { wheel: Wheel, turns: Int = 0, hints: Int = 0 }
 
+// The work as it was when it was handed in, and what it earned.
+pub data Card { work: Work, grade: Grade?, coach_turns: Int }
+
+// What's in front of the stand, and takes the keys.
+pub type Dialog = help | card(Card)
+
 pub type App {
   pub readonly lesson: Lesson = :loose_spoke,
   // The wheels that have been worked on. Leaving a lesson doesn't lose its work.
   worked_on: Map<Lesson, Work> = Map(),
   pub readonly rotation: Rotation = Rotation.new(),
   pub readonly message: Message = :briefing,
-  pub readonly is_help_open: Bool = false,
+  pub readonly dialog: Dialog? = none,
 }
   // **Advice is never stale.** What's on show is a turn that improves the wheel in the stand.
   claim if @message is :advice(advice) { advice.helps(@wheel()) }
@@ -99,7 +106,25 @@ pub fn App.restart_lesson(edit self) {
   @worked_on[@lesson] = Work { ..@work(), wheel: @lesson.starting_wheel(), turns: 0 }
 }
 
-pub fn App.toggle_help(edit self) { @is_help_open = not @is_help_open }
+pub fn App.hand_in(edit self) {
+  // **The card** has the grade that the wheel in the stand has earned, and its turns and hints.
+  claim @dialog is some(:card(card))
+    and card.work == (old self).work()
+    and card.grade == grade_of((old self).wheel())
+    and card.coach_turns == coach.turns_to_pass(@lesson.starting_wheel())
+  claim @message == old @message and @rotation == old @rotation
+
+  coach_turns = coach.turns_to_pass(@lesson.starting_wheel())
+  @dialog = :card(Card { work: @work(), grade: grade_of(@wheel()), coach_turns })
+}
+
+pub fn App.open_help(edit self) { @dialog = :help }
+
+pub fn App.close_dialog(edit self) {
+  claim @dialog is none and @message == old @message and @rotation == old @rotation
+
+  @dialog = none
+}
 
 pub fn App.spin_or_stop(edit self) { @rotation.spin_or_stop() }
 

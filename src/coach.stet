@@ -61,21 +61,25 @@ pub fn advise(wheel: Wheel) -> Advice? {
   least_harmful(wheel, helpful).min_by(advice => (excess(advice.outcome), error(advice.outcome)))
 }
 
-// **Following the coach ends in a pass,** from any wheel. Returns the wheel that it ends with.
-pub fn after_all_advice(start: Wheel) -> Wheel {
-  claim passes(result)
+// **Following the coach ends in a pass,** from any wheel. Returns the wheel that it ends with,
+// and how many turns that took.
+pub fn after_all_advice(start: Wheel) -> (Wheel, Int) {
+  claim passes(result.0)
+  claim (result.1 == 0) == passes(start)
   claim never panics
   claim terminates
 
-  var wheel = start
+  var wheel = start, turns = 0
   while advise(wheel) is some(advice) {
     decreases described_error(wheel)
 
-    wheel = advice.outcome
+    (wheel, turns) = (advice.outcome, turns + 1)
   }
 
-  wheel
+  (wheel, turns)
 }
+
+pub fn turns_to_pass(start: Wheel) -> Int { after_all_advice(start).1 }
 
 // Returns advice to make this turn, if it's safe and it lowers the error.
 fn try_turn(wheel: Wheel, turn: Turn, present_error: Int) -> Advice? {

@@ -111,7 +111,7 @@ test "the coach trues a wheel that was turned at random" {
 test "taking all the advice on one loose spoke tightens it until the wheel passes" {
   var loose = Wheel { hub: :front }, mended = Wheel { hub: :front }
   (loose.nipples[9], mended.nipples[9]) = (-8, -3)
-  expect after_all_advice(loose) == mended
+  expect after_all_advice(loose) == (mended, 5)
 }
 
 // coach_proof/ proves that the coach can't get stuck. The rest of this file checks that by another

@@ -8,6 +8,7 @@ const keys = [
   ("t ↑", "tighten that spoke a quarter turn"),
   ("l ↓", "loosen it a quarter turn"),
   ("c", "ask the coach for a turn"),
+  ("h", "hand this wheel in for a grade"),
   ("n p", "next or previous lesson, or 1 to 7 to pick one"),
   ("R", "restart this lesson"),
   ("q", "quit"),

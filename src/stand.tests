@@ -58,3 +58,21 @@ pub fn Stand.wait(edit self, ticks: Int) -> Text {
 
   @frame().text()
 }
+
+pub const least_sizes: List<(Int, Int)> = [(80, 15), (56, 20), (40, 23)]
+
+// The words inside a dialog's border, in one line.
+pub fn dialog_words(screen: Str) -> Text {
+  rows = screen.lines().map(line => line.char_list())
+  top = rows.find_where(row => row.has('╭')) else panic("there's no dialog")
+  bottom = rows.find_where(row => row.has('╰')) else panic("the dialog has no bottom")
+  (some(left), some(right)) =
+    (rows[bottom].find('╰'), rows[bottom].find('╯')) else panic("it's cut")
+  var words = ""
+  for row in rows[top + 1..bottom] {
+    for char in row[left + 1..right] { words.push_char(char) }
+    words.push(' ')
+  }
+
+  in_one_line(words)
+}

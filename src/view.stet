@@ -2,6 +2,7 @@
 import extra/term_ui as ui
 import extra/tui { Color, Run, Style }
 import ./app { App }
+import ./card
 import ./help
 import ./inspection { passes }
 import ./layout { Layout }
@@ -39,9 +40,20 @@ pub fn show(edit app: App) {
   })
 
   handle_keys(edit app)
-  if app.is_help_open and help.show() { app.toggle_help() }
+  dialog(edit app)
   model_notice()
-  if app.rotation.is_moving() and ui.every("spin", tick) { app.tick() }
+
+  // The wheel waits behind a card, so that the same spoke is at the gauge afterward.
+  is_waiting = app.dialog is some(:card(_))
+  if app.rotation.is_moving() and not is_waiting and ui.every("spin", tick) { app.tick() }
+}
+
+fn dialog(edit app: App) {
+  match app.dialog {
+    none => {}
+    some(:help) => if help.show() { app.close_dialog() }
+    some(:card(shown)) => if card.show(app.lesson.title, shown) { app.close_dialog() }
+  }
 }
 
 // The gauge's line, the verdict and the message keep their heights whatever they say, so that the
@@ -84,7 +96,8 @@ fn handle_keys(edit app: App) {
 
   // This throws work away, and r is next to t, so it takes a capital.
   if ui.is_pressed(:char('R')) { app.restart_lesson() }
-  if ui.is_pressed(:char('?')) { app.toggle_help() }
+  if ui.is_pressed(:char('h')) { app.hand_in() }
+  if ui.is_pressed(:char('?')) { app.open_help() }
   if ui.is_pressed(:char('q')) { ui.quit() }
 }
 

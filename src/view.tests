@@ -162,7 +162,7 @@ test "an apprentice who does just what the screen says passes every lesson" {
   }
 
   expect screen.starts_with(" ✓ ".repeat(7))
-  expect stand.press("1").contains("You've finished your apprenticeship!")
+  expect stand.press("1").contains("You've finished your apprenticeship!\nPress h")
 }
 
 test "on any wheel, the advice says which turn its key will make, and what that will do" (
@@ -294,7 +294,7 @@ test "after any keys, the verdict is the wheel's and the model is called simplif
     if stand.session.has_quit() { return }
 
     expect screen.contains("Simplified model")
-    if not stand.app.is_help_open {
+    if stand.app.dialog is none {
       is_passing = passes(stand.app.wheel())
       expect screen.contains(" PASS ") == is_passing and screen.contains(" FAIL ") != is_passing
       expect screen.contains("✗") != is_passing and not screen.contains("…")

@@ -50,9 +50,15 @@ pub fn target_tension(hub: Hub) -> Text {
   if left == right { "{left} kgf" } else { "{left} kgf L, {right} kgf R" }
 }
 
-pub fn tension_spread(wheel: Wheel) -> Text {
+// The lowest tension and the highest, as percentages.
+pub fn tension_range(wheel: Wheel) -> (Int, Int) {
   percents = all_spokes.map(spoke => percent(wheel.tension(spoke)))
   (some(low), some(high)) = (percents.min(), percents.max()) else panic("a wheel has spokes")
+  (low, high)
+}
+
+pub fn tension_spread(wheel: Wheel) -> Text {
+  (low, high) = tension_range(wheel)
   if low == high { "{low}%" } else { "{low}% to {high}%" }
 }
 
@@ -80,11 +86,14 @@ fn spokes_where(is_counted: fn(Spoke) -> Bool) -> Text {
   all_spokes.count(spoke => is_counted(spoke)).with_noun("spoke")
 }
 
+const hand_in_prompt = "Press h to hand this in."
+
 pub fn message(app: App) -> Text {
   match app.message {
     :briefing => if passes(app.wheel()) { what_next(app) } else { app.lesson.briefing() }
     :advice(advice) => advice_text(app, advice)
-    :no_advice_needed => "Coach: this wheel passes, so there's nothing that you have to turn."
+    :no_advice_needed =>
+      "Coach: this wheel passes, so there's nothing that you have to turn.\n" + hand_in_prompt
     :advice_followed(before) => if passes(app.wheel()) {
       what_next(app)
     } else {
@@ -149,7 +158,8 @@ fn names(spokes: [Spoke]) -> Text { spokes.map(spoke => spoke_name(spoke)).join(
 
 fn what_next(app: App) -> Text {
   unfinished = Lesson.all.first_where(lesson => not passes(app.wheel_for(lesson)))
-    else return "Every wheel is ready to ride. You've finished your apprenticeship!"
+    else return "Every wheel is ready to ride. You've finished your apprenticeship!\n"
+      + hand_in_prompt
 
   step = if app.lesson.next() is some(next) {
     "n for the next lesson: {next.title}"
@@ -164,5 +174,5 @@ fn what_next(app: App) -> Text {
     "For a perfect one, chase the error down to 0."
   }
 
-  "This wheel is ready to ride. {praise}\nPress {step}."
+  "This wheel is ready to ride. {praise}\nPress {step}. {hand_in_prompt}"
 }
