@@ -23,6 +23,8 @@ pub data Work { wheel: Wheel, turns: Int = 0, hints: Int = 0 }
 // The work as it was when it was handed in, and what it earned.
 pub data Card { work: Work, grade: Grade?, coach_turns: Int }
 
+pub fn Card.grade_title(self) -> Str { @grade?.title else "Fail" }
+
 // What's in front of the stand, and takes the keys.
 pub type Dialog = help | card(Card)
 
@@ -30,6 +32,8 @@ pub type App {
   pub readonly lesson: Lesson = :loose_spoke,
   // The wheels that have been worked on. Leaving a lesson doesn't lose its work.
   worked_on: Map<Lesson, Work> = Map(),
+  // The latest card of each wheel that has been handed in.
+  pub readonly cards: Map<Lesson, Card> = Map(),
   pub readonly rotation: Rotation = Rotation.new(),
   pub readonly message: Message = :briefing,
   pub readonly dialog: Dialog? = none,
@@ -66,6 +70,9 @@ pub type App {
   claim every method except [ask_coach] {
     every lesson: Lesson { @work_on(lesson).hints == (old self).work_on(lesson).hints }
   }
+
+  // **A card stands** until its wheel is handed in again, and it's the one that was shown.
+  claim every method except [hand_in] { @cards == old @cards }
 
 pub fn App.new() -> App { App {} }
 
@@ -109,13 +116,20 @@ pub fn App.restart_lesson(edit self) {
 pub fn App.hand_in(edit self) {
   // **The card** has the grade that the wheel in the stand has earned, and its turns and hints.
   claim @dialog is some(:card(card))
+    and @cards.get(@lesson) == some(card)
     and card.work == (old self).work()
     and card.grade == grade_of((old self).wheel())
     and card.coach_turns == coach.turns_to_pass(@lesson.starting_wheel())
+  claim every other: Lesson {
+    other == @lesson or @cards.get(other) == (old @cards).get(other)
+  }
+
   claim @message == old @message and @rotation == old @rotation
 
   coach_turns = coach.turns_to_pass(@lesson.starting_wheel())
-  @dialog = :card(Card { work: @work(), grade: grade_of(@wheel()), coach_turns })
+  card = Card { work: @work(), grade: grade_of(@wheel()), coach_turns }
+  @cards[@lesson] = card
+  @dialog = :card(card)
 }
 
 pub fn App.open_help(edit self) { @dialog = :help }

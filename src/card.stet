@@ -27,7 +27,7 @@ pub fn show(title: Str, card: Card) -> Bool {
 
 fn summary(card: Card) {
   style = Style { color: if card.grade is none { bad_color } else { good_color }, bold: true }
-  ui.text("Grade: {card.grade?.title else "Fail"}", style: style)
+  ui.text("Grade: {card.grade_title()}", style: style)
   if card.grade is none { ui.text(wording.reasons(card.work.wheel), style: style) }
   ui.text(
     "{card.work.turns.with_noun("turn")} and {card.work.hints.with_noun("hint")}. "

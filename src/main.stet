@@ -1,6 +1,7 @@
 // truing-stand
 //
-// Runs the truing stand on the whole terminal until the apprentice quits.
+// Runs the truing stand on the whole terminal until the apprentice quits, and then prints the
+// result of each wheel that was handed in.
 import cli
 import io
 import screen_io { ScreenIo }
@@ -8,6 +9,7 @@ import terminal
 import extra/term_ui as ui
 import ./app { App }
 import ./view
+import ./wording
 
 // Teaches you to true a bicycle wheel, on a simplified model of one.
 data Options is cli.Cli {}
@@ -37,6 +39,8 @@ fn main() -> u8 {
   ending = run_on_screen(edit app) catch e {
     return io.report(1, "truing-stand: can't use the terminal: {e}")
   }
+
+  for line in wording.results(app) { Console.print(line) }
 
   match ending {
     :quit => 0

@@ -36,3 +36,30 @@ test "it says so if there's no terminal" {
   Terminal.attached = false
   expect main() == 1 and Log.lines.any(line => line.contains("can't use the terminal"))
 }
+
+// Runs the program, typing a second apart so that Esc isn't read as Alt. Returns its exit code, and
+// what it printed once it had left its own screen.
+fn run_typing(pieces: [Str]) -> (u8, Text) {
+  run_as_written()
+  for index, keys in pieces { Stdin.after(1s * (index + 1), keys) }
+  exit_code = main()
+  expect Terminal.mode is :normal
+  output = Stdout.out.utf8() else panic("the output isn't text")
+  (_, some(printed)) = output.cut_text("\x1b[?1049l") else panic("it didn't leave its screen")
+  (exit_code, printed)
+}
+
+const escape = "\x1b"
+
+test "each wheel's latest card is printed in order, whatever was done to it afterward" {
+  (key, exit_code) = each(("q", u8(0)), ("\x03", u8(130)))
+  expect run_typing(["3h", escape, "21ctttttth", escape, "lhhtR", key])
+    == (exit_code, "Lesson 1: Pass, turns 7, hints 1\nLesson 3: Fail, turns 0, hints 0\n")
+}
+
+test "the card that's up is printed too, and Ctrl-Z does nothing to it" {
+  (key, exit_code) = each(("q", u8(0)), ("\x03", u8(130)))
+  expect run_typing(["ctttttth\x1a", key]) == (exit_code, "Lesson 1: Good, turns 6, hints 1\n")
+}
+
+test "a run with no h prints nothing" { expect run_typing(["ctttttq"]) == (0, "") }

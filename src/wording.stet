@@ -176,3 +176,11 @@ fn what_next(app: App) -> Text {
 
   "This wheel is ready to ride. {praise}\nPress {step}. {hand_in_prompt}"
 }
+
+// What's printed at the end: a line for each wheel that was handed in.
+pub fn results(app: App) -> List<Text> {
+  app.cards.entry_list().sorted_by(entry => Int(entry.key)).map(entry => {
+    (card, work) = (entry.value, entry.value.work)
+    "Lesson {Int(entry.key) + 1}: {card.grade_title()}, turns {work.turns}, hints {work.hints}"
+  })
+}
