@@ -1,10 +1,10 @@
 // The state of the truing stand, and what the apprentice can do to it. This module knows nothing
 // about the screen.
 import ./coach { Advice }
+import ./exercises { Exercise }
 import ./grades { Grade, grade_of }
 import ./harm { Cost, cost_of }
 import ./inspection { passes }
-import ./lessons { Lesson }
 import ./rotation { Rotation }
 import ./score
 import ./wheel { Direction, Turn, Wheel }
@@ -18,7 +18,7 @@ pub type Message =
   | advice_followed(before: Wheel)
 
 // How far the apprentice has got with one wheel.
-pub data Work { wheel: Wheel, turns: Int = 0, hints: Int = 0 }
+pub data Work { start: Wheel, wheel: Wheel, turns: Int = 0, hints: Int = 0 }
 
 // The work as it was when it was handed in, and what it earned.
 pub data Card { work: Work, grade: Grade?, coach_turns: Int }
@@ -29,11 +29,11 @@ pub fn Card.grade_title(self) -> Str { @grade?.title else "Fail" }
 pub type Dialog = help | card(Card)
 
 pub type App {
-  pub readonly lesson: Lesson = :loose_spoke,
-  // The wheels that have been worked on. Leaving a lesson doesn't lose its work.
-  worked_on: Map<Lesson, Work> = Map(),
+  pub readonly exercise: Exercise = :lesson(:loose_spoke),
+  // The wheels that have been opened or worked on. Leaving one doesn't lose its work.
+  worked_on: Map<Exercise, Work> = Map(),
   // The latest card of each wheel that has been handed in.
-  pub readonly cards: Map<Lesson, Card> = Map(),
+  pub readonly cards: Map<Exercise, Card> = Map(),
   pub readonly rotation: Rotation = Rotation.new(),
   pub readonly message: Message = :briefing,
   pub readonly dialog: Dialog? = none,
@@ -54,21 +54,28 @@ pub type App {
   }
 
   // **Only a turn or a restart changes a wheel,** and only the one that's in the stand.
-  claim every method except [turn, restart_lesson] {
-    every lesson: Lesson { @wheel_for(lesson) == (old self).wheel_for(lesson) }
+  claim every method except [turn, restart] {
+    every exercise: Exercise { @wheel_for(exercise) == (old self).wheel_for(exercise) }
   }
   claim every method {
-    every lesson: Lesson {
-      if lesson != old @lesson { @work_on(lesson) == (old self).work_on(lesson) }
+    every exercise: Exercise {
+      if exercise != old @exercise { @work_on(exercise) == (old self).work_on(exercise) }
     }
   }
 
+  // A job's starting wheel is slow to draw, so it's kept. The copy is always the right one.
+  claim every exercise, work in @worked_on { work.start == exercise.starting_wheel() }
+
   // **Nothing else is counted** as a turn or as a hint.
-  claim every method except [turn, restart_lesson] {
-    every lesson: Lesson { @work_on(lesson).turns == (old self).work_on(lesson).turns }
+  claim every method except [turn, restart] {
+    every exercise: Exercise {
+      @work_on(exercise).turns == (old self).work_on(exercise).turns
+    }
   }
   claim every method except [ask_coach] {
-    every lesson: Lesson { @work_on(lesson).hints == (old self).work_on(lesson).hints }
+    every exercise: Exercise {
+      @work_on(exercise).hints == (old self).work_on(exercise).hints
+    }
   }
 
   // **A card stands** until its wheel is handed in again, and it's the one that was shown.
@@ -76,16 +83,21 @@ pub type App {
 
 pub fn App.new() -> App { App {} }
 
-pub fn App.work_on(self, lesson: Lesson) -> Work {
-  @worked_on.get(lesson) else Work { wheel: lesson.starting_wheel() }
+pub fn App.work_on(self, exercise: Exercise) -> Work {
+  claim result.start == exercise.starting_wheel()
+
+  @worked_on.get(exercise) else {
+    start = exercise.starting_wheel()
+    Work { start, wheel: start }
+  }
 }
 
-pub fn App.work(self) -> Work { @work_on(@lesson) }
+pub fn App.work(self) -> Work { @work_on(@exercise) }
 
-pub fn App.wheel_for(self, lesson: Lesson) -> Wheel { @work_on(lesson).wheel }
+pub fn App.wheel_for(self, exercise: Exercise) -> Wheel { @work_on(exercise).wheel }
 
 // The wheel that's in the stand.
-pub fn App.wheel(self) -> Wheel { @wheel_for(@lesson) }
+pub fn App.wheel(self) -> Wheel { @wheel_for(@exercise) }
 
 // What the advice on show will cost, or what the advice that was just followed did cost.
 pub fn App.cost(self) -> Cost {
@@ -101,34 +113,35 @@ pub fn App.cost(self) -> Cost {
   }
 }
 
-pub fn App.open(edit self, lesson: Lesson) {
-  (@lesson, @rotation, @message) = (lesson, Rotation.new(), :briefing)
+pub fn App.open(edit self, exercise: Exercise) {
+  @worked_on[exercise] = @work_on(exercise)
+  (@exercise, @rotation, @message) = (exercise, Rotation.new(), :briefing)
 }
 
-pub fn App.restart_lesson(edit self) {
-  claim @lesson == old @lesson and @wheel() == @lesson.starting_wheel()
+pub fn App.restart(edit self) {
+  claim @exercise == old @exercise and @wheel() == @exercise.starting_wheel()
   claim @work().turns == 0
 
-  @open(@lesson)
-  @worked_on[@lesson] = Work { ..@work(), wheel: @lesson.starting_wheel(), turns: 0 }
+  @open(@exercise)
+  @worked_on[@exercise] = Work { ..@work(), wheel: @work().start, turns: 0 }
 }
 
 pub fn App.hand_in(edit self) {
   // **The card** has the grade that the wheel in the stand has earned, and its turns and hints.
   claim @dialog is some(:card(card))
-    and @cards.get(@lesson) == some(card)
+    and @cards.get(@exercise) == some(card)
     and card.work == (old self).work()
     and card.grade == grade_of((old self).wheel())
-    and card.coach_turns == coach.turns_to_pass(@lesson.starting_wheel())
-  claim every other: Lesson {
-    other == @lesson or @cards.get(other) == (old @cards).get(other)
+    and card.coach_turns == coach.turns_to_pass(@exercise.starting_wheel())
+  claim every other: Exercise {
+    other == @exercise or @cards.get(other) == (old @cards).get(other)
   }
 
   claim @message == old @message and @rotation == old @rotation
 
-  coach_turns = coach.turns_to_pass(@lesson.starting_wheel())
+  coach_turns = coach.turns_to_pass(@work().start)
   card = Card { work: @work(), grade: grade_of(@wheel()), coach_turns }
-  @cards[@lesson] = card
+  @cards[@exercise] = card
   @dialog = :card(card)
 }
 
@@ -175,7 +188,7 @@ pub fn App.turn(edit self, direction: Direction) {
 
   was_advised = @message is :advice(advice) and advice.turn == turn
   @message = if was_advised { :advice_followed(@wheel()) } else { :briefing }
-  @worked_on[@lesson] = Work { ..@work(), wheel: after, turns: @work().turns + 1 }
+  @worked_on[@exercise] = Work { ..@work(), wheel: after, turns: @work().turns + 1 }
 }
 
 // The coach brings the spoke to the gauge, but leaves the turn to the apprentice.
@@ -193,7 +206,7 @@ pub fn App.ask_coach(edit self) {
 
   if coach.advise(@wheel()) is some(advice) {
     if @message is not :advice(_) {
-      @worked_on[@lesson] = Work { ..@work(), hints: @work().hints + 1 }
+      @worked_on[@exercise] = Work { ..@work(), hints: @work().hints + 1 }
     }
 
     @rotation.stop_at(advice.turn.spoke)

@@ -26,7 +26,7 @@ pub fn Stand.holding(lesson: Lesson, nipples: [Nipple], size: (Int, Int) = (80, 
 
 // Opens a lesson, and goes once around its wheel to turn each nipple to its position.
 pub fn Stand.hold(edit self, lesson: Lesson, nipples: [Nipple]) {
-  @app.open(lesson)
+  @app.open(:lesson(lesson))
   for spoke, nipple in nipples {
     while @app.wheel().nipples[spoke] < nipple { @app.turn(:tighten) }
     while @app.wheel().nipples[spoke] > nipple { @app.turn(:loosen) }

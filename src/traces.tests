@@ -126,7 +126,7 @@ fn expect_trace(frame: Frame, panel: Panel, app: App) {
   end = row_starting(frame, panel.next_heading) - if panel is :tension { 2 } else { 0 }
   dots = dots_in(frame.runs()[top..end])
   shown = panel.expected(app.wheel())
-  scale = scale_for(shown, panel.expected(app.lesson.starting_wheel()), 4 * (end - top))
+  scale = scale_for(shown, panel.expected(app.exercise.starting_wheel()), 4 * (end - top))
 
   var readings = List<Dot>()
   for dot in dots {

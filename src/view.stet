@@ -29,7 +29,7 @@ const key_hints = [
 // `if ui.is_pressed(…)` or `if ui.every(…)`.
 pub fn show(edit app: App) {
   ui.with_size((columns, rows) => {
-    title_bar(app)
+    title_bar(app, columns)
     if Layout.fitting(columns, rows) is some(layout) {
       with_traces(app, layout)
     } else {
@@ -52,7 +52,7 @@ fn dialog(edit app: App) {
   match app.dialog {
     none => {}
     some(:help) => if help.show() { app.close_dialog() }
-    some(:card(shown)) => if card.show(app.lesson.title, shown) { app.close_dialog() }
+    some(:card(shown)) => if card.show(app.exercise.title(), shown) { app.close_dialog() }
   }
 }
 
@@ -88,14 +88,14 @@ fn handle_keys(edit app: App) {
   if ui.is_pressed(:char('t')) or ui.is_pressed(:up) { app.turn(:tighten) }
   if ui.is_pressed(:char('l')) or ui.is_pressed(:down) { app.turn(:loosen) }
   if ui.is_pressed(:char('c')) { app.ask_coach() }
-  if app.lesson.next() is some(next) and ui.is_pressed(:char('n')) { app.open(next) }
-  if app.lesson.previous() is some(previous) and ui.is_pressed(:char('p')) { app.open(previous) }
+  if app.exercise.next() is some(next) and ui.is_pressed(:char('n')) { app.open(next) }
+  if app.exercise.previous() is some(previous) and ui.is_pressed(:char('p')) { app.open(previous) }
   for lesson in Lesson.all {
-    if ui.is_pressed(:char(digit_for(lesson))) { app.open(lesson) }
+    if ui.is_pressed(:char(digit_for(lesson))) { app.open(:lesson(lesson)) }
   }
 
   // This throws work away, and r is next to t, so it takes a capital.
-  if ui.is_pressed(:char('R')) { app.restart_lesson() }
+  if ui.is_pressed(:char('R')) { app.restart() }
   if ui.is_pressed(:char('h')) { app.hand_in() }
   if ui.is_pressed(:char('?')) { app.open_help() }
   if ui.is_pressed(:char('q')) { ui.quit() }
@@ -105,8 +105,8 @@ fn digit_for(lesson: Lesson) -> Char { Char(u8('1') + u8(Int(lesson))) }
 
 // A lesson's number turns into a check mark while its wheel passes.
 fn lesson_tab(app: App, lesson: Lesson) -> Run {
-  is_open = lesson == app.lesson
-  if passes(app.wheel_for(lesson)) {
+  is_open = app.exercise == :lesson(lesson)
+  if passes(app.wheel_for(:lesson(lesson))) {
     Run { text: " ✓ ", style: Style { color: good_color, reverse: is_open } }
   } else {
     Run { text: " {digit_for(lesson)} ", style: Style { dim: not is_open, reverse: is_open } }
@@ -120,11 +120,16 @@ fn model_notice() {
   ui.overlay(:top_right, () => ui.label(notice, style: Style { italic: true }))
 }
 
-fn title_bar(app: App) {
+fn title_bar(app: App, columns: Size) {
+  // On a narrow screen, the tabs would leave no room for a job's number.
+  has_tabs = app.exercise is :lesson(_) or columns >= Layout.wide.least_columns
   ui.row(gap: 2, () => {
     ui.row(width: :fill, gap: 1, () => {
-      ui.styled_text(Lesson.all.map(lesson => lesson_tab(app, lesson)), wraps: false)
-      ui.label(app.lesson.title, style: Style { bold: true }, width: :fill)
+      if has_tabs {
+        ui.styled_text(Lesson.all.map(lesson => lesson_tab(app, lesson)), wraps: false)
+      }
+
+      ui.label(app.exercise.title(), style: Style { bold: true }, width: :fill)
     })
 
     ui.label("Error {wording.error_text(app.wheel())}")

@@ -90,7 +90,7 @@ const hand_in_prompt = "Press h to hand this in."
 
 pub fn message(app: App) -> Text {
   match app.message {
-    :briefing => if passes(app.wheel()) { what_next(app) } else { app.lesson.briefing() }
+    :briefing => if passes(app.wheel()) { what_next(app) } else { app.exercise.briefing() }
     :advice(advice) => advice_text(app, advice)
     :no_advice_needed =>
       "Coach: this wheel passes, so there's nothing that you have to turn.\n" + hand_in_prompt
@@ -157,30 +157,33 @@ fn cost_text(wheel: Wheel, cost: Cost, verb: Str = "") -> Text {
 fn names(spokes: [Spoke]) -> Text { spokes.map(spoke => spoke_name(spoke)).join(" ") }
 
 fn what_next(app: App) -> Text {
-  unfinished = Lesson.all.first_where(lesson => not passes(app.wheel_for(lesson)))
+  :lesson(lesson) = app.exercise else {
+    onward = if app.exercise.next() is none { "" } else { " Press n for the next job." }
+    return "{praise(app.wheel())}\n{hand_in_prompt}{onward}"
+  }
+
+  unfinished = Lesson.all.first_where(other => not passes(app.wheel_for(:lesson(other))))
     else return "Every wheel is ready to ride. You've finished your apprenticeship!\n"
       + hand_in_prompt
 
-  step = if app.lesson.next() is some(next) {
+  step = if lesson.next() is some(next) {
     "n for the next lesson: {next.title}"
   } else {
     "{Int(unfinished) + 1} to go back and finish: {unfinished.title}"
   }
 
-  is_perfect = score.error(app.wheel()) == 0
-  praise = if is_perfect {
-    "It's perfect."
-  } else {
-    "For a perfect one, chase the error down to 0."
-  }
+  "{praise(app.wheel())}\nPress {step}. {hand_in_prompt}"
+}
 
-  "This wheel is ready to ride. {praise}\nPress {step}. {hand_in_prompt}"
+fn praise(wheel: Wheel) -> Text {
+  if score.error(wheel) == 0 { return "This wheel is ready to ride. It's perfect." }
+  "This wheel is ready to ride. For a perfect one, chase the error down to 0."
 }
 
 // What's printed at the end: a line for each wheel that was handed in.
 pub fn results(app: App) -> List<Text> {
-  app.cards.entry_list().sorted_by(entry => Int(entry.key)).map(entry => {
+  app.cards.entry_list().sorted_by(entry => entry.key.sort_key()).map(entry => {
     (card, work) = (entry.value, entry.value.work)
-    "Lesson {Int(entry.key) + 1}: {card.grade_title()}, turns {work.turns}, hints {work.hints}"
+    "{entry.key.label()}: {card.grade_title()}, turns {work.turns}, hints {work.hints}"
   })
 }

@@ -1,0 +1,86 @@
+// Working on a customer's wheel.
+import ./stand { Stand, dialog_words, in_one_line, least_sizes }
+import ./wording
+
+fn Stand.with_job(job: Job, size: (Int, Int) = (80, 24)) -> Stand {
+  var stand = Stand.new(size)
+  stand.app.open(:job(job))
+  stand
+}
+
+// Does what the coach says until the wheel passes, and returns how many turns that took.
+fn Stand.pass_with_coach(edit self) -> Int {
+  var turns = 0
+  while @press("c").contains(" FAIL ") {
+    (_, some(rest)) = in_one_line(@press("")).cut_text(" Press ") else panic("there's no advice")
+    _ = @press(rest.first_bytes(1))
+    turns += 1
+  }
+
+  turns
+}
+
+test "a job's title and briefing give its number and its hub, and nothing of what's wrong" {
+  (job, hub): (Job, Str) = each((Job(12), "rear"), (Job(9999), "front"))
+  screen = Stand.with_job(job, each((80, 24), (80, 15), (56, 20))).press("")
+  expect screen.lines()[0].contains("Job {job}, {hub} wheel") and screen.contains(" FAIL ")
+  expect in_one_line(screen).contains(
+    "Job {job} is a customer's {hub} wheel. Find out what it needs, put it right, and press h to "
+      + "hand it in. space spin"
+  )
+
+  expect Stand.with_job(job, (40, 23)).press("").starts_with("Job {job}")
+}
+
+test "each job keeps its own wheel and counts, until it's restarted" {
+  var stand = Stand.with_job(12)
+  fresh = stand.press("")
+  _ = stand.press("ct")
+  work = stand.app.work()
+  expect work.wheel != work.start and (work.turns, work.hints) == (1, 1)
+
+  expect stand.press("n").contains("Job 13, front wheel") and stand.app.work().turns == 0
+  expect stand.press("tRp").contains("Job 12, rear wheel") and stand.app.work() == work
+  expect stand.press("R") == fresh and (stand.app.work().turns, stand.app.work().hints) == (0, 1)
+}
+
+test "n and p do nothing at the ends, and 1 to 7 still open lessons" {
+  (job, key): (Job, Str) = each((Job(1), "p"), (Job(9999), "n"))
+  var stand = Stand.with_job(job)
+  advised = stand.press("c")
+  expect stand.press(key) == advised
+  expect stand.press("3").contains("A wobble")
+}
+
+test "following the coach passes a job in just the turns that its card gives" {
+  set_time_limit(120s)
+  var stand = Stand.with_job(12)
+  first_card = dialog_words(stand.press("th"))
+  _ = stand.press("hR")
+  turns = stand.pass_with_coach()
+  coach_takes = "The coach takes {turns} turns"
+  expect first_card.contains("1 turn and 0 hints. {coach_takes}")
+  expect dialog_words(stand.press("h")).contains("{turns} turns and {turns} hints. {coach_takes}")
+}
+
+test "a job that passes mentions h, and n unless it's the last" {
+  set_time_limit(120s)
+  job: Job = each(1, 9999)
+  var stand = Stand.with_job(job, each(least_sizes))
+  _ = stand.pass_with_coach()
+  stand.app.open(:job(job))
+  words = in_one_line(stand.press(""))
+  expect words.contains("ready to ride") and words.contains("Press h to hand this in.")
+  expect words.contains("Press n for the next job.") == (job == 1)
+}
+
+test "results are in order of number, with lessons first" {
+  var stand = Stand.new()
+  for exercise in [Exercise.job(100), :lesson(:wobble), :job(12), :job(2), :lesson(:loose_spoke)] {
+    stand.app.open(exercise)
+    stand.app.hand_in()
+  }
+
+  expect wording.results(stand.app).map(line => line.replace(": Fail, turns 0, hints 0", ""))
+    == ["Lesson 1", "Lesson 3", "Job 2", "Job 12", "Job 100"]
+}
