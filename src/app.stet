@@ -5,6 +5,7 @@ import ./exercises { Exercise }
 import ./grades { Grade, grade_of }
 import ./harm { Cost, cost_of }
 import ./inspection { passes }
+import ./job_entry { JobEntry }
 import ./rotation { Rotation }
 import ./score
 import ./wheel { Direction, Turn, Wheel }
@@ -26,7 +27,7 @@ pub data Card { work: Work, grade: Grade?, coach_turns: Int }
 pub fn Card.grade_title(self) -> Str { @grade?.title else "Fail" }
 
 // What's in front of the stand, and takes the keys.
-pub type Dialog = help | card(Card)
+pub type Dialog = help | card(Card) | job_prompt(JobEntry)
 
 pub type App {
   pub readonly exercise: Exercise = :lesson(:loose_spoke),
@@ -143,6 +144,24 @@ pub fn App.hand_in(edit self) {
   card = Card { work: @work(), grade: grade_of(@wheel()), coach_turns }
   @cards[@exercise] = card
   @dialog = :card(card)
+}
+
+pub fn App.ask_for_job(edit self) { @dialog = :job_prompt(JobEntry.new()) }
+
+pub fn App.type_digit(edit self, digit: Int) {
+  if edit @dialog is some(:job_prompt(entry)) { entry.add_digit(digit) }
+}
+
+pub fn App.erase_digit(edit self) {
+  if edit @dialog is some(:job_prompt(entry)) { entry.erase_digit() }
+}
+
+pub fn App.open_typed_job(edit self) {
+  if edit @dialog is some(:job_prompt(entry))
+      and entry.submit(job => @worked_on.has(:job(job))) is some(job) {
+    @dialog = none
+    @open(:job(job))
+  }
 }
 
 pub fn App.open_help(edit self) { @dialog = :help }

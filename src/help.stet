@@ -9,8 +9,9 @@ const keys = [
   ("l ↓", "loosen it a quarter turn"),
   ("c", "ask the coach for a turn"),
   ("h", "hand this wheel in for a grade"),
-  ("n p", "next or previous lesson, or 1 to 7 to pick one"),
-  ("R", "restart this lesson"),
+  ("n p", "next or previous lesson or job, or 1 to 7 to pick a lesson"),
+  ("j", "take on a customer's wheel, by its job number"),
+  ("R", "restart this lesson or job"),
   ("q", "quit"),
 ]
 

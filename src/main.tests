@@ -63,3 +63,26 @@ test "the card that's up is printed too, and Ctrl-Z does nothing to it" {
 }
 
 test "a run with no h prints nothing" { expect run_typing(["ctttttq"]) == (0, "") }
+
+test "lessons are printed before jobs, and a job that wasn't handed in isn't printed" {
+  expect run_typing([
+    "j12\rh",
+    escape,
+    "j3\rh",
+    escape,
+    "j4\r1cttttth",
+    escape,
+    "th",
+    escape,
+    "tRq",
+  ])
+    == (
+      0,
+      "Lesson 1: Good, turns 6, hints 1\nJob 3: Fail, turns 0, hints 0\n"
+        + "Job 12: Fail, turns 0, hints 0\n",
+    )
+}
+
+test "while a job's number is asked for, Ctrl-C works, and q and Ctrl-Z don't" {
+  expect run_typing(["hhjq\x1a", "\x03"]) == (130, "Lesson 1: Fail, turns 0, hints 0\n")
+}

@@ -5,6 +5,7 @@ import ./app { App }
 import ./card
 import ./help
 import ./inspection { passes }
+import ./job_prompt
 import ./layout { Layout }
 import ./lessons { Lesson }
 import ./plot { bad_color, gauge_style, good_color, spoke_name }
@@ -43,8 +44,8 @@ pub fn show(edit app: App) {
   dialog(edit app)
   model_notice()
 
-  // The wheel waits behind a card, so that the same spoke is at the gauge afterward.
-  is_waiting = app.dialog is some(:card(_))
+  // The wheel waits behind a card or a question, so that the same spoke is at the gauge afterward.
+  is_waiting = app.dialog is some(:card(_) | :job_prompt(_))
   if app.rotation.is_moving() and not is_waiting and ui.every("spin", tick) { app.tick() }
 }
 
@@ -53,6 +54,7 @@ fn dialog(edit app: App) {
     none => {}
     some(:help) => if help.show() { app.close_dialog() }
     some(:card(shown)) => if card.show(app.exercise.title(), shown) { app.close_dialog() }
+    some(:job_prompt(entry)) => job_prompt.show(edit app, entry)
   }
 }
 
@@ -96,6 +98,7 @@ fn handle_keys(edit app: App) {
 
   // This throws work away, and r is next to t, so it takes a capital.
   if ui.is_pressed(:char('R')) { app.restart() }
+  if ui.is_pressed(:char('j')) { app.ask_for_job() }
   if ui.is_pressed(:char('h')) { app.hand_in() }
   if ui.is_pressed(:char('?')) { app.open_help() }
   if ui.is_pressed(:char('q')) { ui.quit() }

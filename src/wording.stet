@@ -164,7 +164,7 @@ fn what_next(app: App) -> Text {
 
   unfinished = Lesson.all.first_where(other => not passes(app.wheel_for(:lesson(other))))
     else return "Every wheel is ready to ride. You've finished your apprenticeship!\n"
-      + hand_in_prompt
+      + "{hand_in_prompt} Press j for a customer's wheel."
 
   step = if lesson.next() is some(next) {
     "n for the next lesson: {next.title}"
