@@ -40,11 +40,22 @@ fn play(columns: tui.Dimension, rows: tui.Dimension) {
   wait_for(terminal, edit screen, "32 spokes dangerously slack")
   terminal.add("t\x1b[C".repeat(64).bytes)
   wait_for(terminal, edit screen, " PASS ")
+  terminal.add("h".bytes)
+  wait_for(terminal, edit screen, "64 turns and 0 hints")
+
+  // So is the last job's number, and it's handed in as it came.
+  terminal.add("hj9999\rh".bytes)
+  wait_for(terminal, edit screen, "Grade: Fail")
   terminal.add("q".bytes)
 
   // Read to the end, since it can't end while the terminal's buffer is full.
-  while tasks.limit_waits(10s, () => terminal.next()) is not none {}
+  while tasks.limit_waits(10s, () => terminal.next()) is some(output) { _ = screen.push(output) }
   if not exec.wait_for_end(child) is :exited(0) { panic("it didn't end cleanly") }
+
+  printed = screen.frame(0).text()
+  if printed.trim() != "Lesson 5: Pass, turns 64, hints 0\nJob 9999: Fail, turns 0, hints 0" {
+    panic("it printed {printed}")
+  }
 }
 
 fn main() {

@@ -1,0 +1,94 @@
+// Compares the cards and the printed lines with an instructor's own tally, after any keys.
+import ./stand { Stand, dialog_words }
+import ./wheel { Wheel, all_spokes }
+import ./wording
+
+// In the order that they're printed.
+table Choice    | label: Str | keys: Str {
+  first_lesson  | "Lesson 1" | "1"
+  second_lesson | "Lesson 2" | "2"
+  front_job     | "Job 5"    | "j5\r"
+  rear_job      | "Job 12"   | "j12\r"
+}
+
+type Step =
+  | open(Choice)
+  | tighten
+  | loosen
+  | move
+  | ask
+  | follow_coach
+  | restart
+  | cancel_job
+  | hand_in
+
+type Steps = List<Step> where it.size <= 40
+
+data Tally { turns: Int = 0, hints: Int = 0, line: Text? = none }
+
+fn is_within(wheel: Wheel, rim: Int, centering: Int, percent: Int) -> Bool {
+  wheel.offset().abs() <= centering and all_spokes.all(at => {
+    wheel.wobble(at).abs() <= rim
+      and wheel.hop(at).abs() <= rim
+      and (wheel.tension(at) - 1000).abs() <= 10 * percent
+  })
+}
+
+fn earned(wheel: Wheel) -> Str {
+  if is_within(wheel, 100, 150, 10) { return "Excellent" }
+  if is_within(wheel, 200, 300, 15) { return "Good" }
+  if is_within(wheel, 300, 500, 20) { "Pass" } else { "Fail" }
+}
+
+fn has_advice(screen: Str) -> Bool { screen.contains("the error will fall") }
+
+fn Tally.turn(edit self, edit stand: Stand, key: Str) {
+  if not stand.press(key).contains("won't go any") { @turns += 1 }
+}
+
+fn Tally.ask(edit self, edit stand: Stand) {
+  had_advice = has_advice(stand.press(""))
+  if has_advice(stand.press("c")) and not had_advice { @hints += 1 }
+}
+
+fn Tally.hand_in(edit self, edit stand: Stand, label: Str) {
+  grade = earned(stand.app.wheel())
+  card = dialog_words(stand.press("h"))
+  expect card.starts_with("Grade: {grade} ")
+  expect card.contains(" {@turns.with_noun("turn")} and {@hints.with_noun("hint")}. ")
+  _ = stand.press("h")
+  @line = "{label}: {grade}, turns {@turns}, hints {@hints}"
+}
+
+test "each card and printed line has the grade, turns and hints of when it was handed in" (
+  steps: Steps,
+) {
+  set_time_limit(240s)
+  var stand = Stand.new(), tallies = Choice.all.map(_ => Tally {}), chosen = Choice.first_lesson
+  for step in steps + [Step.hand_in] {
+    if step is :open(choice) { chosen = choice }
+    edit tally = tallies[Int(chosen)]
+    match step {
+      :open(choice) => _ = stand.press(choice.keys)
+      :tighten => for _ in 0..2 { tally.turn(edit stand, "t") }
+      :loosen => tally.turn(edit stand, "l")
+      :move => _ = stand.press("]")
+      :ask => tally.ask(edit stand)
+      :follow_coach => for _ in 0..5 {
+        tally.ask(edit stand)
+        screen = stand.press("")
+        if has_advice(screen) {
+          tally.turn(edit stand, if screen.contains("Press t,") { "t" } else { "l" })
+        }
+      }
+      :restart => {
+        _ = stand.press("R")
+        tally.turns = 0
+      }
+      :cancel_job => _ = stand.press("j7\x1b")
+      :hand_in => tally.hand_in(edit stand, chosen.label)
+    }
+
+    expect wording.results(stand.app) == tallies.filter_map(each_tally => each_tally.line)
+  }
+}
