@@ -6,6 +6,7 @@ import ./grades { Grade, grade_of }
 import ./harm { Cost, cost_of }
 import ./inspection { passes }
 import ./job_entry { JobEntry }
+import ./lessons { Lesson }
 import ./rotation { Rotation }
 import ./score
 import ./wheel { Direction, Turn, Wheel }
@@ -21,6 +22,11 @@ pub type Message =
 // How far the apprentice has got with one wheel.
 pub data Work { start: Wheel, wheel: Wheel, turns: Int = 0, hints: Int = 0 }
 
+fn Work.new(exercise: Exercise) -> Work {
+  start = exercise.starting_wheel()
+  Work { start, wheel: start }
+}
+
 // The work as it was when it was handed in, and what it earned.
 pub data Card { work: Work, grade: Grade?, coach_turns: Int }
 
@@ -30,9 +36,10 @@ pub fn Card.grade_title(self) -> Str { @grade?.title else "Fail" }
 pub type Dialog = help | card(Card) | job_prompt(JobEntry)
 
 pub type App {
-  pub readonly exercise: Exercise = :lesson(:loose_spoke),
-  // The wheels that have been opened or worked on. Leaving one doesn't lose its work.
-  worked_on: Map<Exercise, Work> = Map(),
+  pub readonly exercise: Exercise,
+  pub readonly work: Work,
+  // The other wheels that have been opened. Leaving one doesn't lose its work.
+  set_aside: Map<Exercise, Work> = Map(),
   // The latest card of each wheel that has been handed in.
   pub readonly cards: Map<Exercise, Card> = Map(),
   pub readonly rotation: Rotation = Rotation.new(),
@@ -54,51 +61,68 @@ pub type App {
     score.described_error(@wheel()) < score.described_error(before)
   }
 
-  // **Only a turn or a restart changes a wheel,** and only the one that's in the stand.
-  claim every method except [turn, restart] {
-    every exercise: Exercise { @wheel_for(exercise) == (old self).wheel_for(exercise) }
-  }
+  // A job's starting wheel is slow to draw, so it's kept. The copy is always the right one.
+  claim @work.start == @exercise.starting_wheel()
+  claim every exercise, work in @set_aside { work.start == exercise.starting_wheel() }
+
+  // **Each wheel is opened untouched,** with no turns or hints.
   claim every method {
     every exercise: Exercise {
-      if exercise != old @exercise { @work_on(exercise) == (old self).work_on(exercise) }
+      if (old self).work_on(exercise) is none and @work_on(exercise) is some(work) {
+        work.wheel == work.start and work.turns == 0 and work.hints == 0
+      }
     }
   }
 
-  // A job's starting wheel is slow to draw, so it's kept. The copy is always the right one.
-  claim every exercise, work in @worked_on { work.start == exercise.starting_wheel() }
-
-  // **Nothing else is counted** as a turn or as a hint.
+  // **Only a turn or a restart changes a wheel** or its turns, and only the coach adds a hint.
   claim every method except [turn, restart] {
     every exercise: Exercise {
-      @work_on(exercise).turns == (old self).work_on(exercise).turns
+      if (old self).work_on(exercise) is some(before) {
+        @work_on(exercise) is some(after)
+          and after.wheel == before.wheel
+          and after.turns == before.turns
+      }
     }
   }
   claim every method except [ask_coach] {
     every exercise: Exercise {
-      @work_on(exercise).hints == (old self).work_on(exercise).hints
+      if (old self).work_on(exercise) is some(before) {
+        @work_on(exercise) is some(after) and after.hints == before.hints
+      }
     }
   }
 
-  // **A card stands** until its wheel is handed in again, and it's the one that was shown.
+  // Those only change the one that's in the stand.
+  claim every method {
+    every exercise: Exercise {
+      if exercise != old @exercise and (old self).work_on(exercise) is some(before) {
+        @work_on(exercise) == some(before)
+      }
+    }
+  }
+
+  // **A card stands** until its wheel is handed in again.
   claim every method except [hand_in] { @cards == old @cards }
 
-pub fn App.new() -> App { App {} }
+pub fn App.new() -> App {
+  claim result.wheel() == result.work.start and result.work.turns == 0 and result.work.hints == 0
+  claim result.set_aside.is_empty() and result.cards.is_empty()
 
-pub fn App.work_on(self, exercise: Exercise) -> Work {
-  claim result.start == exercise.starting_wheel()
-
-  @worked_on.get(exercise) else {
-    start = exercise.starting_wheel()
-    Work { start, wheel: start }
-  }
+  exercise = Exercise.lesson(:loose_spoke)
+  App { exercise, work: Work.new(exercise) }
 }
 
-pub fn App.work(self) -> Work { @work_on(@exercise) }
+// Returns none if that wheel has never been opened.
+fn App.work_on(self, exercise: Exercise) -> Work? {
+  if exercise == @exercise { @work } else { @set_aside.get(exercise) }
+}
 
-pub fn App.wheel_for(self, exercise: Exercise) -> Wheel { @work_on(exercise).wheel }
+pub fn App.wheel_for(self, lesson: Lesson) -> Wheel {
+  @work_on(:lesson(lesson))?.wheel else lesson.starting_wheel()
+}
 
 // The wheel that's in the stand.
-pub fn App.wheel(self) -> Wheel { @wheel_for(@exercise) }
+pub fn App.wheel(self) -> Wheel { @work.wheel }
 
 // What the advice on show will cost, or what the advice that was just followed did cost.
 pub fn App.cost(self) -> Cost {
@@ -115,23 +139,26 @@ pub fn App.cost(self) -> Cost {
 }
 
 pub fn App.open(edit self, exercise: Exercise) {
-  @worked_on[exercise] = @work_on(exercise)
+  claim @exercise == exercise
+
+  @set_aside[@exercise] = @work
+  @work = @set_aside.swap_remove(exercise) else Work.new(exercise)
   (@exercise, @rotation, @message) = (exercise, Rotation.new(), :briefing)
 }
 
 pub fn App.restart(edit self) {
   claim @exercise == old @exercise and @wheel() == @exercise.starting_wheel()
-  claim @work().turns == 0
+  claim @work.turns == 0
 
   @open(@exercise)
-  @worked_on[@exercise] = Work { ..@work(), wheel: @work().start, turns: 0 }
+  (@work.wheel, @work.turns) = (@work.start, 0)
 }
 
 pub fn App.hand_in(edit self) {
   // **The card** has the grade that the wheel in the stand has earned, and its turns and hints.
   claim @dialog is some(:card(card))
     and @cards.get(@exercise) == some(card)
-    and card.work == (old self).work()
+    and card.work == old @work
     and card.grade == grade_of((old self).wheel())
     and card.coach_turns == coach.turns_to_pass(@exercise.starting_wheel())
   claim every other: Exercise {
@@ -140,8 +167,8 @@ pub fn App.hand_in(edit self) {
 
   claim @message == old @message and @rotation == old @rotation
 
-  coach_turns = coach.turns_to_pass(@work().start)
-  card = Card { work: @work(), grade: grade_of(@wheel()), coach_turns }
+  coach_turns = coach.turns_to_pass(@work.start)
+  card = Card { work: @work, grade: grade_of(@wheel()), coach_turns }
   @cards[@exercise] = card
   @dialog = :card(card)
 }
@@ -157,10 +184,13 @@ pub fn App.erase_digit(edit self) {
 }
 
 pub fn App.open_typed_job(edit self) {
-  if edit @dialog is some(:job_prompt(entry))
-      and entry.submit(job => @worked_on.has(:job(job))) is some(job) {
+  some(:job_prompt(typed)) = @dialog else return
+  var entry = typed
+  if entry.submit(job => @work_on(:job(job)) is not none) is some(job) {
     @dialog = none
     @open(:job(job))
+  } else {
+    @dialog = :job_prompt(entry)
   }
 }
 
@@ -186,8 +216,7 @@ pub fn App.turn(edit self, direction: Direction) {
       else (old self).wheel())
 
   // **Every turn counts,** unless it's refused.
-  claim @work().turns
-    == (old self).work().turns + if @wheel() == (old self).wheel() { 0 } else { 1 }
+  claim @work.turns == old @work.turns + if @wheel() == (old self).wheel() { 0 } else { 1 }
 
   // **A warning comes true.** The advised turn is reported with the cost that was warned of, and
   // any other turn with none.
@@ -207,7 +236,7 @@ pub fn App.turn(edit self, direction: Direction) {
 
   was_advised = @message is :advice(advice) and advice.turn == turn
   @message = if was_advised { :advice_followed(@wheel()) } else { :briefing }
-  @worked_on[@exercise] = Work { ..@work(), wheel: after, turns: @work().turns + 1 }
+  (@work.wheel, @work.turns) = (after, @work.turns + 1)
 }
 
 // The coach brings the spoke to the gauge, but leaves the turn to the apprentice.
@@ -219,15 +248,12 @@ pub fn App.ask_coach(edit self) {
   }
 
   // **A hint** is advice that wasn't already on show.
-  claim @work().hints
-    == (old self).work().hints
+  claim @work.hints
+    == old @work.hints
       + if @message is :advice(_) and old @message is not :advice(_) { 1 } else { 0 }
 
   if coach.advise(@wheel()) is some(advice) {
-    if @message is not :advice(_) {
-      @worked_on[@exercise] = Work { ..@work(), hints: @work().hints + 1 }
-    }
-
+    if @message is not :advice(_) { @work.hints += 1 }
     @rotation.stop_at(advice.turn.spoke)
     @message = :advice(advice)
   } else {

@@ -4,7 +4,7 @@ import ./stand { Stand }
 fn counts_after(keys: Str) -> (Int, Int) {
   var stand = Stand.new()
   _ = stand.press(keys)
-  (stand.app.work().turns, stand.app.work().hints)
+  (stand.app.work.turns, stand.app.work.hints)
 }
 
 test "every quarter turn counts, even one that turns a spoke back, but a refused one doesn't" {

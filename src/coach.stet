@@ -69,8 +69,11 @@ pub fn after_all_advice(start: Wheel) -> (Wheel, Int) {
   claim never panics
   claim terminates
 
+  // Each turn takes at least a point off the error, so their count can't overflow.
+  proof score.error_fits_an_int(start)
   var wheel = start, turns = 0
   while advise(wheel) is some(advice) {
+    invariant 0 <= turns <= described_error(start) - described_error(wheel)
     decreases described_error(wheel)
 
     (wheel, turns) = (advice.outcome, turns + 1)

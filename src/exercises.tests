@@ -36,12 +36,12 @@ test "each job keeps its own wheel and counts, until it's restarted" {
   var stand = Stand.with_job(12)
   fresh = stand.press("")
   _ = stand.press("ct")
-  work = stand.app.work()
+  work = stand.app.work
   expect work.wheel != work.start and (work.turns, work.hints) == (1, 1)
 
-  expect stand.press("n").contains("Job 13, front wheel") and stand.app.work().turns == 0
-  expect stand.press("tRp").contains("Job 12, rear wheel") and stand.app.work() == work
-  expect stand.press("R") == fresh and (stand.app.work().turns, stand.app.work().hints) == (0, 1)
+  expect stand.press("n").contains("Job 13, front wheel") and stand.app.work.turns == 0
+  expect stand.press("tRp").contains("Job 12, rear wheel") and stand.app.work == work
+  expect stand.press("R") == fresh and (stand.app.work.turns, stand.app.work.hints) == (0, 1)
 }
 
 test "n and p do nothing at the ends, and 1 to 7 still open lessons" {

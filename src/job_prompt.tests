@@ -34,7 +34,7 @@ test "cancelling leaves the wheel and its advice as they were" {
   _ = stand.press("j0\r")
   _ = stand.wait(20)
   expect stand.press(escape) == before
-  expect stand.press("cj").contains("9999: _") and stand.app.work().hints == 1
+  expect stand.press("cj").contains("9999: _") and stand.app.work.hints == 1
 }
 
 test "other keys do nothing" {

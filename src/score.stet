@@ -93,6 +93,23 @@ pub fn error(wheel: Wheel) -> Int {
   Measure.all.sum(measure => squares(wheel, measure)) / squares_per_point
 }
 
+pub proof fn error_fits_an_int(wheel: Wheel) {
+  claim 0 <= described_error(wheel) <= Int.max_value()
+
+  part_is_bounded(wheel, :wobble)
+  part_is_bounded(wheel, :hop)
+  part_is_bounded(wheel, :centering)
+  part_is_bounded(wheel, :tension)
+}
+
+proof fn part_is_bounded(wheel: Wheel, measure: Measure) {
+  claim 0 <= error_part(wheel, measure) <= spoke_count * largest_square
+
+  prove every at in all_spokes { square(share(wheel, measure, at)) <= largest_square } by {
+    prove share(wheel, measure, at).abs() <= 30 * largest_reading
+  }
+}
+
 // Like the error, but it counts only what's out of tolerance, and isn't scaled to points.
 pub fn excess(wheel: Wheel) -> Int {
   Measure.all.sum(measure => squares(wheel, measure, measure.tolerance))

@@ -102,7 +102,7 @@ fn heading(name: Str, status: Run, limit: Str) {
 // The scale never zooms in past the starting wheel's, or a trace would grow as the wheel improved.
 fn draw(app: App, trace_of: fn(Wheel) -> Trace, share: u16) {
   shown = trace_of(app.wheel())
-  range = shown.range_needed().union(trace_of(app.work().start).range_needed())
+  range = shown.range_needed().union(trace_of(app.work.start).range_needed())
   ui.canvas(height: :weighted(share), (edit frame) => {
     plot.draw_trace(edit frame, shown, range, app.rotation.position())
   })

@@ -109,7 +109,7 @@ fn digit_for(lesson: Lesson) -> Char { Char(u8('1') + u8(Int(lesson))) }
 // A lesson's number turns into a check mark while its wheel passes.
 fn lesson_tab(app: App, lesson: Lesson) -> Run {
   is_open = app.exercise == :lesson(lesson)
-  if passes(app.wheel_for(:lesson(lesson))) {
+  if passes(app.wheel_for(lesson)) {
     Run { text: " ✓ ", style: Style { color: good_color, reverse: is_open } }
   } else {
     Run { text: " {digit_for(lesson)} ", style: Style { dim: not is_open, reverse: is_open } }

@@ -162,7 +162,7 @@ fn what_next(app: App) -> Text {
     return "{praise(app.wheel())}\n{hand_in_prompt}{onward}"
   }
 
-  unfinished = Lesson.all.first_where(other => not passes(app.wheel_for(:lesson(other))))
+  unfinished = Lesson.all.first_where(other => not passes(app.wheel_for(other)))
     else return "Every wheel is ready to ride. You've finished your apprenticeship!\n"
       + "{hand_in_prompt} Press j for a customer's wheel."
 
