@@ -96,6 +96,7 @@ pub fn error(wheel: Wheel) -> Int {
 pub proof fn error_fits_an_int(wheel: Wheel) {
   claim 0 <= described_error(wheel) <= Int.max_value()
 
+  // The prover can find the last three by itself, but the error has all four parts.
   part_is_bounded(wheel, :wobble)
   part_is_bounded(wheel, :hop)
   part_is_bounded(wheel, :centering)
