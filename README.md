@@ -1,6 +1,6 @@
 # Wheel Truing Stand
 
-Straighten a simulated bicycle wheel, one quarter turn at a time. The rim is unrolled across the terminal as three traces, for wobble, hop and spoke tension, and spins past a gauge in the middle. Seven lessons go from one loose spoke to an off-center rear wheel, and a coach suggests a turn when you ask.
+Straighten a simulated bicycle wheel, one quarter turn at a time. The rim is unrolled across the terminal as three traces, for wobble, hop and spoke tension, and spins past a gauge in the middle. Seven lessons go from one loose spoke to an off-center rear wheel, and a coach suggests a turn when you ask. After those there are 9,999 customers' wheels, and any wheel can be handed in for a grade.
 
     stet build
     tmp/main
@@ -15,12 +15,28 @@ It's best on a terminal of 80 by 24 or more, and needs a font with braille chara
 | t or ↑ | Tightens the spoke at the gauge a quarter turn |
 | l or ↓ | Loosens it a quarter turn |
 | c | Asks the coach, who brings the spoke to the gauge, and warns of what the turn will cost |
-| n, p, 1 to 7 | Opens the next lesson, the previous one, or any one |
-| R | Restarts the lesson |
+| h | Hands the wheel in, and shows its card |
+| n, p | Opens the next lesson or job, or the previous one |
+| 1 to 7 | Opens a lesson |
+| j | Asks for a job's number. Enter alone opens the lowest job not yet opened |
+| R | Restarts the lesson or job |
 | ? | Shows help |
 | q | Quits |
 
 To pass the first lesson, press c, and then t five times.
+
+## Jobs and grades
+A job is a customer's wheel, and you aren't told what's wrong with it. Its number gives the same wheel on any machine, so a class can share it. Odd jobs are front wheels, and even jobs rear.
+
+A card gives the grade, your turns and hints, the turns that the coach takes to pass the starting wheel, and what misses the next grade up. The grade is the best one whose limits are all met, or else Fail. The coach stops at a pass, so finer work is up to you.
+
+| Grade | Wobble and hop | Centering | Every tension |
+|-|-|-|-|
+| Pass | 0.30 mm | 0.50 mm | 80% to 120% |
+| Good | 0.20 mm | 0.30 mm | 85% to 115% |
+| Excellent | 0.10 mm | 0.15 mm | 90% to 110% |
+
+When you quit, each wheel's latest card is printed as a line such as `Job 12: Good, turns 31, hints 2`. Nothing is saved.
 
 ## The model
 The wheel has 32 spokes, and the physics is simplified: each quarter turn has a fixed effect, and the effects add up. Spokes don't twist or stick, and the rim has no dents. A rear wheel's right spokes are steeper, so they need more tension and pull less to the side.
@@ -44,21 +60,29 @@ These hold for every wheel, on either hub.
 - The measurement that the advice is "mainly for" adds less to the error after the turn than before. That's its total around the rim, so one of its readings may still get worse.
 - The advice that the stand holds always keeps those rules, for the wheel as it is now. The coach only says that there's nothing to turn while the wheel passes, and only says that the error fell if it did.
 - The costs that the stand works out for its advice are exactly the spokes that the turn will make slack or overtight, and the faults of wobble, hop or centering that it will add. If there are none, the wheel gains no fault. Making that turn reports the same costs, and any other turn reports none. Putting them in words is only tested.
-- Any turn can be taken back, and that gives exactly the same wheel. Nothing that the stand does changes a wheel but a turn or a restart, and those leave the other lessons' wheels alone.
+- Any turn can be taken back, and that gives exactly the same wheel. Nothing that the stand does changes a wheel but a turn or a restart, and those leave the other lessons' and jobs' wheels alone.
 - Tightening a spoke pulls the rim toward its side and toward the hub, for three spokes each way. It raises the tension of that spoke and the two beside it, and lowers that of the next two. No tension ever falls to zero.
+- A wheel's grade is the best one whose four limits it meets, and it's a Fail exactly when it doesn't pass. The measurements that are found to miss a grade are exactly those past its limits.
+- Each lesson and job is first opened at its starting wheel, with no turns or hints, and a restart brings back that same wheel. Each turn that isn't refused adds one to its turns, and a restart sets them to zero. Advice adds one hint unless the stand already holds it. Nothing else changes either count.
+- Handing in makes a card with the grade, turns and hints of the wheel in the stand. Nothing changes that card but handing the same wheel in again. Showing it and printing it are only tested.
 
 The proofs stop at the state of the stand, so none covers the keys or the screen. They're about the simplified model, and say nothing of a real wheel.
 
-The proof that the coach always has advice rests on a table of numbers for each hub. The build finds those, checks them in whole numbers with code that's proved, and stops if they don't hold. So a change to the model, the weights or the tolerances can't let the coach get stuck unnoticed. src/coach_proof/never_stuck.stet has the argument. No rule is left to a check while the program runs.
+The proof that the coach always has advice rests on a table of numbers for each hub. The build finds those, checks them in whole numbers with code that's proved, and stops if they don't hold. So a change to the model, the weights or the tolerances can't let the coach get stuck unnoticed. src/coach_proof/never_stuck.stet has the argument.
+One rule is checked on every call, as the program runs: a job's wheel is drawn again until the coach takes 8 to 80 turns to pass it. So it's proved that a job that opens has the right hub, fails at first and can be passed. That the drawing ends is only tested, for every job.
 
 ## What's only tested
 - How far a quarter turn moves the rim and changes the tensions.
 - Which of the least harmful turns the coach picks, and which of the measurements that gain it names.
 - That the traces show the wheel in the stand. Tests read the dots back off the screen, on generated wheels at 64 to 133 columns, and check each spoke's height and color above its name.
 - That every name under the traces is whole and under its own spoke, at 40 to 200 columns, whether the wheel is moving or still.
-- The words on the screen: the headings, the readings, the verdict with its reasons, and the advice with its warning. Any screen with traces has every reading, the error, the verdict, the advice and the warning in full. Under 80 columns, the limits, the lessons' tabs and title, and the kgf may be cut. Without traces, the verdict, the advice and the warning are whole down to 80 by 7 or 40 by 13.
+- The words on the screen: the headings, the readings, the verdict with its reasons, and the advice with its warning. Any screen with traces has every reading, the error, the verdict, the advice and the warning in full. Under 80 columns, the limits, the lessons' tabs, the title and the kgf may be cut. Without traces, the verdict, the advice and the warning are whole down to 80 by 7 or 40 by 13.
 - That the warning on the screen, and what the coach says after the turn, name just what went out of tolerance, and that the traces don't jump.
 - That "Simplified model" is on any screen of 16 columns or more, even with help open.
+- That all 9,999 jobs open and differ. slow/every_job.stet checks each one, and isn't in the gate, so run it after changing the jobs, the coach or the model. The gate checks the mix of faults in jobs 1 to 100, and that jobs 1 and 12 are the wheels that they've always been.
+- That the coach's count on a card is the number of turns that following it takes.
+- The words on the card, which grade it takes as the next one up, and the printed lines with their order. One test compares the cards and the lines with its own tally, after generated keys.
+- Typing a job's number, and that it and the card are whole on the smallest screens with traces.
 - The lessons and the keys. One test passes all seven lessons by doing just what the screen says.
 
 ## The code
@@ -67,8 +91,9 @@ The proof that the coach always has advice rests on a table of numbers for each 
 | wheel.stet | The physical model |
 | inspection.stet, score.stet | The tolerances and faults, and the error |
 | coach.stet, harm.stet | The advice, what it avoids, and what it costs |
-| lessons.stet | The wheels to practice on |
+| grades.stet | The grades and their limits |
+| lessons.stet, jobs.stet, exercises.stet | The wheels to practice on |
 | coach_proof/ | The proof that the coach is never stuck |
-| app.stet, rotation.stet | The state of the stand |
-| view.stet, layout.stet, traces.stet, plot.stet, wording.stet, help.stet | The screen and the keys |
-| main.stet | Taking over the terminal |
+| app.stet, rotation.stet, job_entry.stet | The state of the stand |
+| view.stet, layout.stet, traces.stet, plot.stet, wording.stet, help.stet, card.stet, job_prompt.stet | The screen and the keys |
+| main.stet | Taking over the terminal, and printing the results |
