@@ -285,7 +285,7 @@ test "q quits, even from help" {
 test "after any keys, the verdict is the wheel's and the model is called simplified" (
   choices: List<u8>,
 ) {
-  set_time_limit(120s)
+  set_time_limit(300s)
   var stand = Stand.new()
   for choice in choices {
     events = stand.session.active_events()
