@@ -1,7 +1,7 @@
 # Notes
 
 ## Open questions about the spec
-None.
+- Should f make a turn that has a cost before its warning has been shown? The ticket for f says that there's no need to press c first, and doesn't mention warnings, but rule 9 says that no cost comes unwarned. Rule 9 is kept, so such a turn takes two presses, as the 34th of lesson 5 does. To make it one, rule 9 would need an exception for f.
 
 ## Rules that must always hold
 1. My wheel passes exactly when its wobble, hop, centering and tension are all within tolerance. A straight rim on slack spokes never passes.
@@ -16,10 +16,12 @@ None.
 10. Every spoke name under the traces is whole, and is under its own spoke.
 11. My card and my printed line give exactly the grade that my wheel had earned when I handed it in, and the turns and hints that I had used.
 12. A job's number always gives me the same wheel, which fails at first and can be passed.
+13. f never makes any turn but the one that the coach would advise for my wheel, and never more than one at a press.
+14. My card counts every turn and hint that I got by f, and none of them twice.
 
 ## Other rules
 - A nipple goes 10 quarter turns looser than perfect, and 8 tighter. A turn past that is refused with a message, and the wheel stays as it was.
-- Choosing or turning a spoke stops the wheel. A turn while it spins goes to the spoke nearest the gauge.
+- Choosing or turning a spoke stops the wheel. A turn by hand while it spins goes to the spoke nearest the gauge.
 - The verdict follows each turn. Any spoke under 80% is called dangerously slack.
 - Lengths and percentages are rounded away from perfect, so a reading that fails never looks as if it passes. The gauge's kgf is worked out from the rounded percentage.
 - To "improve" a wheel is to lower its error. The coach doesn't plan ahead, so its turn can make a reading worse, or have a cost.
@@ -28,6 +30,8 @@ None.
 - A turn's costs are each spoke that it makes slack or overtight, even if others already are, and each fault of wobble, hop or centering that it adds. No other worse reading is a cost.
 - Advice that has costs comes under a warning, which names each spoke and gives the verdict's word for each fault. After that turn, the coach says what it cost in place of "good", and still says how far the error fell.
 - Advice and its warning stay on the screen until a spoke is turned, or a lesson or a job is opened. The traces don't move when either comes or goes.
+- f does just what c and then the advised t or l would do, so the wheel stops at the turned spoke. On a wheel that passes, f does just what c does, so a spinning wheel keeps spinning. It does nothing while help is up.
+- If the advice has costs and isn't on show yet, f does just what c does: it shows the advice under its warning, counts the hint, and turns nothing. The next f makes the turn, with no second hint.
 - On a screen that's too small for the traces, the gauge's line of readings gives way to a warning, or to what a turn cost.
 - Every lesson is open from the start, and always begins with the same wheel. Each lesson and job keeps its wheel until it's restarted, and a lesson has a check mark while that passes. Nothing is saved after quitting.
 - Help begins with how to leave it and what the model leaves out. If it doesn't fit, Page Up and Page Down scroll it.
@@ -38,7 +42,7 @@ None.
 - A job's title and briefing give its number, and front or rear, and not what's wrong. Under 80 columns, its title takes the place of the lessons' tabs.
 - n and p go through the lessons or through the jobs, and never from one to the other. They do nothing at the ends.
 - While j asks for a number, only digits, Backspace, Enter, Esc and Ctrl-C work. A fifth digit is ignored, and leading zeros count as digits. Zero is refused with a message, and the question stays up. So is Enter alone, once every job has been opened. A restarted job still counts as opened.
-- Every quarter turn counts, even one that turns a spoke back, but a refused turn doesn't. A hint is a press of c that gives advice, unless that advice is already on show. R sets the turns to zero, but keeps the hints.
+- Every quarter turn counts, even one that turns a spoke back, but a refused turn doesn't. A hint is a press of c that gives advice, or of f that follows it, unless that advice is already on show. R sets the turns to zero, but keeps the hints.
 - A card lists each measurement that misses the next grade up, with its worst reading and that limit, and no other. For tension, that's the lowest, the highest or both. A Fail also gives the verdict's reasons.
 - While the card is up, only Esc, h, q and Ctrl-C work. The wheel waits behind the card and behind j's question, so closing either leaves it, and any advice, as they were.
 - The typed number and the card show in full on any screen with traces.
