@@ -15,6 +15,7 @@ It's best on a terminal of 80 by 24 or more, and needs a font with braille chara
 | t or ↑ | Tightens the spoke at the gauge a quarter turn |
 | l or ↓ | Loosens it a quarter turn |
 | c | Asks the coach, who brings the spoke to the gauge, and warns of what the turn will cost |
+| f | Follows the coach for one quarter turn. If that has a cost that you haven't been warned of, it shows the warning, and the next f makes the turn |
 | h | Hands the wheel in, and shows its card |
 | n, p | Opens the next lesson or job, or the previous one |
 | 1 to 7 | Opens a lesson |
@@ -23,7 +24,7 @@ It's best on a terminal of 80 by 24 or more, and needs a font with braille chara
 | ? | Shows help |
 | q | Quits |
 
-To pass the first lesson, press c, and then t five times.
+To pass the first lesson, press c, and then t five times. To watch the coach do it, press f five times.
 
 ## Jobs and grades
 A job is a customer's wheel, and you aren't told what's wrong with it. Its number gives the same wheel on any machine, so a class can share it. Odd jobs are front wheels, and even jobs rear.

@@ -49,6 +49,9 @@ pub type App {
   // **Advice is never stale.** What's on show is a turn that improves the wheel in the stand.
   claim if @message is :advice(advice) { advice.helps(@wheel()) }
 
+  // It's what the coach would say if asked again.
+  claim if @message is :advice(advice) { coach.advise(@wheel()) == some(advice) }
+
   // It's also safe for that wheel, and does it no needless harm.
   claim if @message is :advice(advice) {
     advice.is_safe(@wheel()) and advice.does_least_harm(@wheel())
@@ -75,7 +78,7 @@ pub type App {
   }
 
   // **Only a turn or a restart changes a wheel** or its turns, and only the coach adds a hint.
-  claim every method except [turn, restart] {
+  claim every method except [turn, follow_coach, restart] {
     every exercise: Exercise {
       if (old self).work_on(exercise) is some(before) {
         @work_on(exercise) is some(after)
@@ -84,7 +87,7 @@ pub type App {
       }
     }
   }
-  claim every method except [ask_coach] {
+  claim every method except [ask_coach, follow_coach] {
     every exercise: Exercise {
       if (old self).work_on(exercise) is some(before) {
         @work_on(exercise) is some(after) and after.hints == before.hints
@@ -259,4 +262,45 @@ pub fn App.ask_coach(edit self) {
   } else {
     @message = :no_advice_needed
   }
+}
+
+// Asks the coach, and makes the advised turn. If that has a cost that the apprentice hasn't been
+// warned of, it stops at the warning, and leaves the turn to the next call.
+pub fn App.follow_coach(edit self) {
+  // **Just the coach's turn** is made, and it counts once. Only a new warning holds it back.
+  claim if coach.advise((old self).wheel()) is some(advice) {
+    if old @message is :advice(_) or cost_of((old self).wheel(), advice.outcome).is_nothing() {
+      (old self).wheel().turned(advice.turn) == some(@wheel())
+        and @work.turns == old @work.turns + 1
+        and @message == :advice_followed((old self).wheel())
+    } else {
+      @wheel() == (old self).wheel()
+        and @work.turns == old @work.turns
+        and @message == :advice(advice)
+    }
+  } else {
+    @work == old @work and @rotation == old @rotation and @message is :no_advice_needed
+  }
+
+  claim if coach.advise((old self).wheel()) is some(advice) {
+    @rotation.spoke == advice.turn.spoke and not @rotation.is_spinning
+  }
+
+  // **The help is one hint,** unless it was already on show.
+  claim @work.hints
+    == old @work.hints
+      + if passes((old self).wheel()) or old @message is :advice(_) { 0 } else { 1 }
+
+  // **No cost comes unwarned.** What goes out of tolerance is just what the advice on show warned
+  // of, or nothing if there was none.
+  claim if old @message is :advice(_) {
+    (old self).cost().is_exact((old self).wheel(), @wheel())
+  } else {
+    (Cost {}).is_exact((old self).wheel(), @wheel())
+  }
+
+  was_on_show = @message is :advice(_)
+  @ask_coach()
+  :advice(advice) = @message else return
+  if was_on_show or @cost().is_nothing() { @turn(advice.turn.direction) }
 }

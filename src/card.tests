@@ -64,7 +64,7 @@ test "no other key works while the card is up, and closing it leaves everything 
   var stand = Stand.new()
   before = stand.press(each("", "c", "c "))
   card = stand.press("h")
-  expect stand.press("tlcR12jnp? ][\r\t{right}\x1b[6~") == card and stand.wait(20) == card
+  expect stand.press("tlcfR12jnp? ][\r\t{right}\x1b[6~") == card and stand.wait(20) == card
   expect stand.press(each(escape, "h")) == before
 }
 

@@ -8,6 +8,7 @@ const keys = [
   ("t ↑", "tighten that spoke a quarter turn"),
   ("l ↓", "loosen it a quarter turn"),
   ("c", "ask the coach for a turn"),
+  ("f", "follow the coach for one turn. If it warns you, press f again"),
   ("h", "hand this wheel in for a grade"),
   ("n p", "next or previous lesson or job, or 1 to 7 to pick a lesson"),
   ("j", "take on a customer's wheel, by its job number"),

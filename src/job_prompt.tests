@@ -40,7 +40,7 @@ test "cancelling leaves the wheel and its advice as they were" {
 test "other keys do nothing" {
   var stand = Stand.new()
   asking = stand.press("j{backspace}5")
-  expect stand.press("tlchjnpqR? ][-\t\x1b[C\x1b[A") == asking and not stand.session.has_quit()
+  expect stand.press("tlcfhjnpqR? ][-\t\x1b[C\x1b[A") == asking and not stand.session.has_quit()
 }
 
 test "Enter alone opens the lowest job that hasn't been opened, by any key" {

@@ -86,3 +86,7 @@ test "lessons are printed before jobs, and a job that wasn't handed in isn't pri
 test "while a job's number is asked for, Ctrl-C works, and q and Ctrl-Z don't" {
   expect run_typing(["hhjq\x1a", "\x03"]) == (130, "Lesson 1: Fail, turns 0, hints 0\n")
 }
+
+test "a job that's passed by f is printed with each turn and hint" {
+  expect run_typing(["j12\r", "f".repeat(15), "hq"]) == (0, "Job 12: Pass, turns 15, hints 15\n")
+}

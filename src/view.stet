@@ -90,6 +90,7 @@ fn handle_keys(edit app: App) {
   if ui.is_pressed(:char('t')) or ui.is_pressed(:up) { app.turn(:tighten) }
   if ui.is_pressed(:char('l')) or ui.is_pressed(:down) { app.turn(:loosen) }
   if ui.is_pressed(:char('c')) { app.ask_coach() }
+  if ui.is_pressed(:char('f')) { app.follow_coach() }
   if app.exercise.next() is some(next) and ui.is_pressed(:char('n')) { app.open(next) }
   if app.exercise.previous() is some(previous) and ui.is_pressed(:char('p')) { app.open(previous) }
   for lesson in Lesson.all {

@@ -1,0 +1,123 @@
+// Following the coach with f.
+import ./stand { Stand, dialog_words, in_one_line, least_sizes, name_of }
+import ./wheel { Direction, Turn }
+
+const escape = "\x1b"
+const right = "\x1b[C"
+
+// Presses f, and checks that it makes just this turn and stops there. Returns the screen.
+fn Stand.expect_follows(edit self, direction: Direction, name: Str) -> Text {
+  before = @app.wheel()
+  screen = @press("f")
+  spoke = @app.rotation.spoke
+  expect name_of(spoke) == name and screen.contains("Gauge at {name} ")
+  expect not @app.rotation.is_spinning
+  expect before.turned(Turn { spoke, direction }) == some(@app.wheel())
+  screen
+}
+
+// Hands the wheel in, and closes its card again.
+fn Stand.card(edit self) -> Text {
+  words = dialog_words(@press("h"))
+  _ = @press(escape)
+  words
+}
+
+test "f makes the coach's turn without c, and five of them pass the first lesson" {
+  var stand = Stand.new()
+  expect stand.expect_follows(:tighten, "R10")
+    .contains("\nCoach: good. The error fell from 678 to 519.")
+  passed = stand.press("ffff")
+  expect passed.contains(" PASS ") and passed.contains("Error 95 ")
+  expect stand.card().starts_with("Grade: Pass 5 turns and 5 hints.")
+}
+
+test "on a wheel that passes, f turns nothing and counts nothing" {
+  var stand = Stand.new()
+  _ = stand.press("2")
+  for _ in 0..4 { _ = stand.expect_follows(:loosen, "R24") }
+  passed = stand.app.wheel()
+  for _ in 0..2 {
+    screen = stand.press("f")
+    expect screen.contains("nothing that you have to turn") and stand.app.wheel() == passed
+    expect screen.contains(" PASS ") and screen.contains("Error 95 ")
+  }
+
+  expect stand.card().starts_with("Grade: Pass 4 turns and 4 hints.")
+  spinning = stand.press(" f")
+  expect stand.app.rotation.is_spinning and stand.press("c") == spinning
+}
+
+test "f goes back to the advised spoke, and advice that's on show isn't a second hint" {
+  var stand = Stand.new()
+  expect stand.press("3c{right.repeat(3)} ").contains("Error 390 ")
+  _ = stand.wait(each(0, 20))
+  expect stand.expect_follows(:loosen, "L9").contains("Error 315 ")
+  expect stand.card().contains(" 1 turn and 1 hint.")
+  expect stand.expect_follows(:tighten, "R10").contains("Error 244 ")
+  expect stand.card().contains(" 2 turns and 2 hints.")
+}
+
+test "after some other turn, f follows new advice for the wheel as it is now" {
+  var stand = Stand.new()
+  strayed = stand.press("c{right}{right}t")
+  expect strayed.contains("Gauge at R12") and strayed.contains("Error 635 ")
+  expect stand.expect_follows(:tighten, "R10").contains("Error 483 ")
+  expect stand.card().contains(" 2 turns and 2 hints.")
+}
+
+test "a turn by f can be turned back, and its hint outlasts a restart" {
+  var stand = Stand.new()
+  expect stand.press("2ft").contains("Error 519 ") and stand.app.wheel() == stand.app.work.start
+  expect stand.card().contains(" 2 turns and 1 hint.")
+  _ = stand.press("R")
+  expect stand.card().contains(" 0 turns and 1 hint.")
+}
+
+test "f does nothing behind help, a card or the question of a job's number" {
+  var stand = Stand.new()
+  for key in ["?", "h", "j"] {
+    dialog = stand.press(key)
+    expect stand.press("f") == dialog
+    expect stand.press(escape).contains("Error 678 ")
+  }
+
+  expect stand.card().contains(" 0 turns and 0 hints.")
+}
+
+test "fifteen presses of f pass job 12" {
+  var stand = Stand.new()
+  expect stand.press("j12\r").contains("Error 1,908 ")
+  expect stand.expect_follows(:loosen, "L7").contains("The error fell from 1,908 to 1,713.")
+  expect stand.press("f".repeat(13)).contains(" FAIL ")
+  passed = stand.expect_follows(:tighten, "R8")
+  expect passed.contains(" PASS ") and passed.contains("Error 304 ")
+}
+
+// In the first lesson, these keys leave R12 where the coach's next turn will make it slack.
+const weaken_r12 = right.repeat(11) + "llll"
+
+test "a turn with a cost is only made once its warning has been shown, by f or by c" {
+  var stand = Stand.new(each(least_sizes))
+  _ = stand.press(weaken_r12)
+  before = stand.app.wheel()
+  warned = in_one_line(stand.press(each("f", "c")))
+  expect warned.contains("Warning: expect R12 slack. Coach: tighten R10 ")
+  expect stand.app.wheel() == before and stand.card().contains(" 4 turns and 1 hint.")
+
+  expect in_one_line(stand.expect_follows(:tighten, "R10")).contains("R12 went slack")
+  expect stand.card().contains(" 5 turns and 1 hint.")
+}
+
+test "f warns again if the warning has gone from the screen" {
+  var stand = Stand.new()
+  expect stand.press("{weaken_r12}f21f").contains("Warning: expect R12 slack.")
+  expect stand.card().contains(" 4 turns and 2 hints.")
+}
+
+test "help lists f, and the bottom line of keys doesn't" {
+  var stand = Stand.new()
+  expect stand.press("").lines()[23].trim()
+    == "space spin  ←→ spoke  t tighten  l loosen  c coach  n next  ? help  q quit"
+  expect dialog_words(stand.press("?")).contains(" f follow the coach ")
+}
