@@ -1,6 +1,7 @@
 // Following the coach with f.
+import ./lessons { Lesson }
 import ./stand { Stand, dialog_words, in_one_line, least_sizes, name_of }
-import ./wheel { Direction, Turn }
+import ./wheel { Direction, Nipple, Turn }
 
 const escape = "\x1b"
 const right = "\x1b[C"
@@ -113,6 +114,52 @@ test "f warns again if the warning has gone from the screen" {
   var stand = Stand.new()
   expect stand.press("{weaken_r12}f21f").contains("Warning: expect R12 slack.")
   expect stand.card().contains(" 4 turns and 2 hints.")
+}
+
+// What f stands for: c, and then the key that the screen gives, unless c brought a new warning.
+fn Stand.follow_by_hand(edit self) -> Text {
+  was_warned = @press("").contains("Warning: ")
+  advised = @press("c")
+  if advised.contains(" PASS ") or (advised.contains("Warning: ") and not was_warned) {
+    return advised
+  }
+
+  @press(if advised.contains("Press t,") { "t" } else { "l" })
+}
+
+// Costs are common when spokes are near the edge of their tolerance.
+type Roughly = Int where -4 <= it <= 4
+
+const other_keys: List<Text> = ["", "c", "c] ", " ", "]", "t", "cl", "c1", "cR"]
+
+test "on any wheel and after other keys, f does what c and then t or l would" (
+  lesson: Lesson,
+  nipples: [Roughly; 32],
+  choices: [u8; 4],
+) {
+  set_time_limit(120s)
+  held = nipples.map(nipple => Nipple(nipple))
+  var by_f = Stand.holding(lesson, held), by_hand = Stand.holding(lesson, held)
+  for choice in choices {
+    keys = other_keys[choice % other_keys.size]
+    _ = by_hand.press(keys)
+    expect by_f.press("{keys}f") == by_hand.follow_by_hand()
+    expect by_f.app.work == by_hand.app.work and by_f.app.rotation == by_hand.app.rotation
+  }
+}
+
+test "in the slack lesson, f stops for just the 34th turn's warning, and counts it once" {
+  set_time_limit(120s)
+  var stand = Stand.new()
+  _ = stand.press("5")
+  for press in 1..=65 {
+    screen = stand.press("f")
+    expect screen.contains("Warning: expect L1 slack.") == (press == 34)
+    expect screen.contains("L1 went slack") == (press == 35)
+    expect screen.contains(" PASS ") == (press == 65)
+  }
+
+  expect stand.card().starts_with("Grade: Pass 64 turns and 64 hints. The coach takes 64 turns")
 }
 
 test "help lists f, and the bottom line of keys doesn't" {

@@ -18,6 +18,7 @@ type Step =
   | move
   | ask
   | follow_coach
+  | follow_by_f
   | restart
   | cancel_job
   | hand_in
@@ -51,6 +52,13 @@ fn Tally.ask(edit self, edit stand: Stand) {
   if has_advice(stand.press("c")) and not had_advice { @hints += 1 }
 }
 
+fn Tally.follow_by_f(edit self, edit stand: Stand) {
+  (before, screen) = (stand.app.wheel(), stand.press(""))
+  _ = stand.press("f")
+  if screen.contains(" FAIL ") and not has_advice(screen) { @hints += 1 }
+  @turns += all_spokes.sum(at => (stand.app.wheel().nipples[at] - before.nipples[at]).abs())
+}
+
 fn Tally.hand_in(edit self, edit stand: Stand, label: Str) {
   grade = earned(stand.app.wheel())
   card = dialog_words(stand.press("h"))
@@ -81,6 +89,7 @@ test "each card and printed line has the grade, turns and hints of when it was h
           tally.turn(edit stand, if screen.contains("Press t,") { "t" } else { "l" })
         }
       }
+      :follow_by_f => for _ in 0..3 { tally.follow_by_f(edit stand) }
       :restart => {
         _ = stand.press("R")
         tally.turns = 0

@@ -46,6 +46,10 @@ fn play(columns: tui.Dimension, rows: tui.Dimension) {
   // So is the last job's number, and it's handed in as it came.
   terminal.add("hj9999\rh".bytes)
   wait_for(terminal, edit screen, "Grade: Fail")
+
+  // Holding f down passes a job, and then does no more.
+  terminal.add("hj12\r{"f".repeat(100)}h".bytes)
+  wait_for(terminal, edit screen, "15 turns and 15 hints")
   terminal.add("q".bytes)
 
   // Read to the end, since it can't end while the terminal's buffer is full.
@@ -53,9 +57,9 @@ fn play(columns: tui.Dimension, rows: tui.Dimension) {
   if not exec.wait_for_end(child) is :exited(0) { panic("it didn't end cleanly") }
 
   printed = screen.frame(0).text()
-  if printed.trim() != "Lesson 5: Pass, turns 64, hints 0\nJob 9999: Fail, turns 0, hints 0" {
-    panic("it printed {printed}")
-  }
+  expected = "Lesson 5: Pass, turns 64, hints 0\nJob 12: Pass, turns 15, hints 15\n"
+    + "Job 9999: Fail, turns 0, hints 0"
+  if printed.trim() != expected { panic("it printed {printed}") }
 }
 
 fn main() {
