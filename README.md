@@ -65,6 +65,7 @@ These hold for every wheel, on either hub.
 - Tightening a spoke pulls the rim toward its side and toward the hub, for three spokes each way. It raises the tension of that spoke and the two beside it, and lowers that of the next two. No tension ever falls to zero.
 - A wheel's grade is the best one whose four limits it meets, and it's a Fail exactly when it doesn't pass. The measurements that are found to miss a grade are exactly those past its limits.
 - Each lesson and job is first opened at its starting wheel, with no turns or hints, and a restart brings back that same wheel. Each turn that isn't refused adds one to its turns, and a restart sets them to zero. Advice adds one hint unless the stand already holds it. Nothing else changes either count.
+- Following the coach makes the one turn that the coach advises for the wheel as it is, counts it once, and stops the wheel at that spoke. It adds one hint unless the stand already holds that advice. If the advice is new and has a cost, the turn waits for the next time, so nothing goes out of tolerance but the costs of advice that was already held. On a wheel that passes, nothing is turned or counted.
 - Handing in makes a card with the grade, turns and hints of the wheel in the stand. Nothing changes that card but handing the same wheel in again. Showing it and printing it are only tested.
 
 The proofs stop at the state of the stand, so none covers the keys or the screen. They're about the simplified model, and say nothing of a real wheel.
@@ -84,6 +85,7 @@ One rule is checked on every call, as the program runs: a job's wheel is drawn a
 - That the coach's count on a card is the number of turns that following it takes.
 - The words on the card, which grade it takes as the next one up, and the printed lines with their order. One test compares the cards and the lines with its own tally, after generated keys.
 - Typing a job's number, and that it and the card are whole on the smallest screens with traces.
+- That f gives the same screen and card as c and then t or l, and does nothing behind help, a card or j's question.
 - The lessons and the keys. One test passes all seven lessons by doing just what the screen says.
 
 ## The code
