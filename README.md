@@ -57,20 +57,25 @@ These hold for every wheel, on either hub.
 - The error is worked out exactly as described above.
 - The coach has advice for every wheel that fails, and none for one that passes. Working it out never crashes, and following it always ends in a pass.
 - The coach's turn can always be made, and lowers the error. It never loosens a slack spoke or tightens an overtight one.
-- No other such turn does less harm. The harms are, worst first: taking the turned spoke out of tolerance, making a wheel slack or overtight that wasn't, and giving it any other new fault. So advice can still add a fault if nothing better is on offer, and on a wheel that already has a slack or an overtight spoke, it can make a neighbor so too.
-- The measurement that the advice is "mainly for" adds less to the error after the turn than before. That's its total around the rim, so one of its readings may still get worse.
-- The advice that the stand holds always keeps those rules, for the wheel as it is now. The coach only says that there's nothing to turn while the wheel passes, and only says that the error fell if it did.
-- The costs that the stand works out for its advice are exactly the spokes that the turn will make slack or overtight, and the faults of wobble, hop or centering that it will add. If there are none, the wheel gains no fault. Making that turn reports the same costs, and any other turn reports none. Putting them in words is only tested.
+- Of the turns like that, the coach's does the least harm. The harms are, worst first: taking the turned spoke out of tolerance, giving the wheel its first slack or first overtight spoke, and adding any other fault. That order is the coach's own, and isn't proved. On a wheel that already has a slack or an overtight spoke, making a neighbor so too doesn't count as harm. The coach often does that, even when another turn would help more and cost nothing.
+- The measurement that the advice is "mainly for" improves in total around the rim. Its worst reading, which is the one in the heading, may still get worse.
+- Advice on show always keeps those rules, for the wheel as it is now. The coach only says that there's nothing to turn while the wheel passes, and only says that the error fell if it did.
+- A warning has exactly the advised turn's *costs*: the spokes that it will make slack or overtight, and the faults of wobble, hop or centering that it will add. If there are none, the wheel gains no fault. Making that turn reports the same costs, and any other turn reports none.
 - Any turn can be taken back, and that gives exactly the same wheel. Nothing that the stand does changes a wheel but a turn or a restart, and those leave the other lessons' and jobs' wheels alone.
 - Tightening a spoke pulls the rim toward its side and toward the hub, for three spokes each way. It raises the tension of that spoke and the two beside it, and lowers that of the next two. No tension ever falls to zero.
 - A wheel's grade is the best one whose four limits it meets, and it's a Fail exactly when it doesn't pass. The measurements that are found to miss a grade are exactly those past its limits.
-- Each lesson and job is first opened at its starting wheel, with no turns or hints, and a restart brings back that same wheel. Each turn that isn't refused adds one to its turns, and a restart sets them to zero. Advice adds one hint unless the stand already holds it. Nothing else changes either count.
-- Following the coach makes the one turn that the coach advises for the wheel as it is, counts it once, and stops the wheel at that spoke. It adds one hint unless the stand already holds that advice. If the advice is new and has a cost, the turn waits for the next time, so nothing goes out of tolerance but the costs of advice that was already held. On a wheel that passes, nothing is turned or counted.
-- Handing in makes a card with the grade, turns and hints of the wheel in the stand. Nothing changes that card but handing the same wheel in again. Showing it and printing it are only tested.
+- Each lesson and job is first opened at its starting wheel, with no turns or hints, and a restart brings back that same wheel.
+- Each turn that isn't refused counts once, and a restart sets the turns to zero. Getting advice, by asking or by following, counts one hint unless it's already on show. Nothing else changes either count.
+- Following the coach makes just the advised turn, and stops the wheel at that spoke. If the advice has a cost and isn't on show yet, it gives the warning instead, and following again makes the turn. On a wheel that passes, nothing is turned or counted.
+- Handing in makes a card with the grade, turns and hints of the wheel in the stand. Nothing changes that card but handing the same wheel in again.
 
-The proofs stop at the state of the stand, so none covers the keys or the screen. They're about the simplified model, and say nothing of a real wheel.
+The proofs are about the simplified model, and say nothing of a real wheel. They also leave out:
+- The keys, the words, the screen and the printed lines, which are only tested.
+- That you get to see a warning. If two presses of f arrive together, the turn is made before the warning is drawn.
+- How long advice stays on show. Once it has gone, the same advice counts as another hint.
 
 The proof that the coach always has advice rests on a table of numbers for each hub. The build finds those, checks them in whole numbers with code that's proved, and stops if they don't hold. So a change to the model, the weights or the tolerances can't let the coach get stuck unnoticed. src/coach_proof/never_stuck.stet has the argument.
+
 One rule is checked on every call, as the program runs: a job's wheel is drawn again until the coach takes 8 to 80 turns to pass it. So it's proved that a job that opens has the right hub, fails at first and can be passed. That the drawing ends is only tested, for every job.
 
 ## What's only tested
