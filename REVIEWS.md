@@ -1,5 +1,24 @@
 # Reviews
 
+## 2027-01-06, at 69e0adf
+No new bug. This looked where the review below didn't. The code is the same, so that review's bug and questions still stand. Each input starts from a fresh run of the built program, at 80 by 24 unless it gives a size.
+
+### For the owner to decide
+1. **Should a lesson's briefing stay once it's false?** In lesson 1, press c and then t 13 times. R10 is overtight at 133% and no spoke is slack, but the message still says "One spoke has worked loose… tighten that spoke." In lesson 7, go around three times, loosening each left spoke and tightening each right one. The heading says "1.12 mm right", while the message says that the rim "sits left" and asks for more of the same. Nothing says that these words are about the starting wheel.
+2. **Should a result be so easy to lose?** `c t t t t t t t h h q` prints Excellent. With `R h` before the q, it prints just `Lesson 1: Fail, turns 0, hints 1`. NOTES.md says that the latest card counts, but h is also the only way to see a card, so trying to look at the old one replaces it. And `f f f f f q` quits on a passing wheel with no question and no line.
+3. **Should Esc and a quick key count as two keys?** If the second comes within about 50 ms, as a slow connection may deliver it, both are dropped, even when it's q or Ctrl-C. Sending j, 7, Esc, j, 1, 2, Enter in one write opens job 712, and not job 12.
+4. **Must every signal print the results?** NOTES.md says so without a limit. Press `f f f f f h h 6`, and stop reading the terminal, as a stalled connection does. Send SIGTERM after 15 seconds, and read again 10 seconds later. There's a stack trace and no result, and the terminal is left on the program's screen. Reading again after 3 seconds gives the line, and so does q in place of the signal. SIGUSR1 and SIGALRM print no results either.
+5. **Short screens lose two more things.** At 80 by 15, the wobble trace hides its dotted lines and the hub's middle, so lesson 7's off-center rim is a plain line, and only the words show its fault. At 80 by 3, which is below what README.md promises, f twice on job 34 makes a spoke slack with no warning on the screen.
+
+### What was tried
+- The traces, read back from the built program and compared with a separate model, at 83 widths: 40 to 83, and every seventh from 134 to 400. The wheels were turned by hand, on both hubs and to both ends of the thread, and the heights went down to the least. Every reading and name was in its place. At 41 and 42 columns, red from two spokes away can reach the cell beside a good spoke.
+- At each of those sizes, the card fitted, and turning a spoke and turning it back gave the same screen, colors included.
+- Each briefing of lessons 1, 3, 4, 6 and 7 against its starting readings, and passing lessons 5 and 7 by doing just what theirs say.
+- Resizing under help, a card and j's question. "Simplified model" stayed on show down to 16 by 1.
+- Screens of up to 960 by 270, where lesson 5 typed all at once took under 2 seconds, and holding n through 300 jobs, with no lag.
+- The keypad's Enter, the other form of the up arrow, function keys, modified arrows, invalid UTF-8, Ctrl-S, Ctrl-D, Ctrl-\, NO_COLOR, odd values of TERM, a terminal that gives no size, and arguments.
+- Ctrl-Z in a shell, followed by `kill`, by `kill -HUP`, or by `bg`, `fg` and q. Each printed the results.
+
 ## 2027-01-06, at f9f91e6
 One small bug. Each input starts from a fresh run of the built program, at 80 by 24 unless it gives a size.
 
