@@ -1,6 +1,8 @@
 // What a lesson's briefing says once its wheel has been turned.
 import ./lessons { Lesson }
-import ./stand { Stand, in_one_line }
+import ./stand { Stand, heading_rows, in_one_line, least_sizes }
+import ./wheel { Nipple, Spoke, Wheel, all_spokes }
+import ./wording
 
 const right = "\x1b[C"
 const at_the_start = "At the start (press c for advice now):"
@@ -58,4 +60,89 @@ test "a job's briefing is the same whatever is done to its wheel" {
   var stand = Stand.new()
   briefing = message_on(stand.press("j12\r"))
   expect message_on(stand.press(each("t", "tttttt", "llllll"))) == briefing
+}
+
+// What a briefing asks of a spoke: 1 to tighten it, -1 to loosen it, or 0 for neither.
+fn asked_of(lesson: Lesson, spoke: Spoke) -> Int {
+  toward_the_right = if spoke % 2 == 0 { -1 } else { 1 }
+  match lesson {
+    :loose_spoke if spoke == 9 => 1
+    :tight_spoke if spoke == 23 => -1
+    :wobble if 6 <= spoke <= 11 => toward_the_right
+    :high_spot if 21 <= spoke <= 26 => 1
+    :slack => 1
+    :off_center => toward_the_right
+    else => 0
+  }
+}
+
+fn Stand.with_nudges(lesson: Lesson, size: (Int, Int), nudge: fn(Spoke) -> Int) -> Stand {
+  start = lesson.starting_wheel()
+  nipples = all_spokes.map(spoke => Nipple((start.nipples[spoke] + nudge(spoke)).clamp(-10, 8)))
+  Stand.holding(lesson, nipples, size)
+}
+
+test "however long a briefing is obeyed, it never asks for more of an overtight or a slack spoke" {
+  set_time_limit(120s)
+  (lesson, times) = (each(Lesson.all), each(0..=16))
+  var stand = Stand.with_nudges(lesson, (80, 24), spoke => times * asked_of(lesson, spoke))
+  if not in_one_line(stand.press("")).contains(lesson.briefing()) { return }
+
+  for spoke in all_spokes {
+    expect asked_of(lesson, spoke) * (stand.app.wheel().tension(spoke) - 1000) <= 200
+  }
+}
+
+// The troubles that a briefing has to have been written for.
+fn troubles(wheel: Wheel) -> Set<Text> {
+  var found = Set<Text>()
+  for spoke in all_spokes {
+    if wheel.tension(spoke) < 800 { found.add("{spoke} slack") }
+    if wheel.tension(spoke) > 1200 { found.add("{spoke} overtight") }
+  }
+
+  if wheel.offset() > 500 { found.add("left") }
+  if wheel.offset() < -500 { found.add("right") }
+  found
+}
+
+// These are small, so that many wheels have just one new trouble, or none.
+type Laps = Int where -2 <= it <= 2
+type Turns = Int where -5 <= it <= 5
+
+test "a failing lesson has the whole of the right message for its wheel, on any screen with traces" (
+  lesson: Lesson,
+  laps: [Laps; 2],
+  chosen: Spoke,
+  turns: Turns,
+) {
+  set_time_limit(120s)
+  var stand = Stand.with_nudges(lesson, (80, 24), spoke => {
+    laps[spoke % 2] + if spoke == chosen { turns } else { 0 }
+  })
+
+  if stand.press("").contains(" PASS ") { return }
+
+  (start, wheel) = (lesson.starting_wheel(), stand.app.wheel())
+  expected = if not troubles(start).has_all(troubles(wheel)) {
+    new_fault
+  } else if wheel != start {
+    "{at_the_start} {lesson.briefing()}"
+  } else {
+    lesson.briefing()
+  }
+
+  for size in least_sizes {
+    stand.session.resize(size)
+    expect in_one_line(stand.press("")).contains("{wording.reasons(wheel)} {expected} space spin")
+  }
+}
+
+test "every marked briefing is whole on the smallest screens, and the traces don't move for it" {
+  lesson = each(Lesson.all)
+  var stand = Stand.new(each(least_sizes))
+  before = stand.press("{Int(lesson) + 1}")
+  after = stand.press("t")
+  expect in_one_line(after).contains("{at_the_start} {lesson.briefing()} space spin")
+  expect after.lines().has(at_the_start) and heading_rows(after) == heading_rows(before)
 }

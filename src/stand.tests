@@ -61,6 +61,12 @@ pub fn Stand.wait(edit self, ticks: Int) -> Text {
 
 pub const least_sizes: List<(Int, Int)> = [(80, 15), (56, 20), (40, 23)]
 
+pub fn heading_rows(screen: Str) -> List<Int?> {
+  ["Wobble", "Hop", "Tension", "Gauge at"].map(heading => {
+    screen.lines().find_where(line => line.starts_with(heading))
+  })
+}
+
 // The words inside a dialog's border, in one line.
 pub fn dialog_words(screen: Str) -> Text {
   rows = screen.lines().map(line => line.char_list())

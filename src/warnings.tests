@@ -2,7 +2,7 @@
 import ./inspection { passes }
 import ./lessons { Lesson }
 import ./score
-import ./stand { Stand, in_one_line, name_of }
+import ./stand { Stand, heading_rows, in_one_line, name_of }
 import ./wheel { Nipple, Wheel, all_spokes }
 
 const right = "\x1b[C"
@@ -52,12 +52,6 @@ fn costs_after(words: Str, opening: Str) -> List<Text> {
   }
 
   costs.sorted()
-}
-
-fn heading_rows(screen: Str) -> List<Int?> {
-  ["Wobble", "Hop", "Tension", "Gauge at"].map(heading => {
-    screen.lines().find_where(line => line.starts_with(heading))
-  })
 }
 
 // Asks the coach, and presses the key that the screen gives. Checks all that's said against the
