@@ -76,6 +76,12 @@ test "the smallest screens have room for five reasons, with any briefing or with
   }
 }
 
+test "the smallest screens without traces have room for a briefing that's marked" {
+  var stand = Stand.new()
+  expect stand.press("{each(1..=7)}t").contains("At the start")
+  for (columns, rows) in [(80, 7), (40, 13)] { expect_usable(edit stand, columns, rows) }
+}
+
 test "the smallest screens have room for five reasons, with a warning and then with its cost" {
   set_time_limit(120s)
   nipples: [Nipple; 32] = [

@@ -1,4 +1,5 @@
 // The lessons, in the order that they're taught.
+import ./inspection { is_overtight, is_slack, offset_tolerance }
 import ./wheel { Nipple, Spoke, Wheel, all_spokes, side_of, spoke_count }
 
 pub table Lesson | title: Str {
@@ -11,7 +12,7 @@ pub table Lesson | title: Str {
   off_center     | "An off-center rear wheel"
 }
 
-// Each of these fits on two lines of an 80-column screen.
+// Each of these is about the starting wheel, and fits on two lines of an 80-column screen.
 pub fn Lesson.briefing(self) -> Text {
   match self {
     :loose_spoke => "One spoke has worked loose, and the rim swings away from its side. Find the "
@@ -29,6 +30,15 @@ pub fn Lesson.briefing(self) -> Text {
     :off_center => "The rim is straight, but sits left of the hub's middle. Loosen every left "
       + "spoke and tighten every right one. [ and ] keep to one side."
   }
+}
+
+// Whether a wheel has gone wrong in a way that obeying the briefing could make worse.
+pub fn Lesson.would_mislead(self, wheel: Wheel) -> Bool {
+  start = @starting_wheel()
+  all_spokes.any(spoke => is_slack(wheel, spoke) and not is_slack(start, spoke))
+    or all_spokes.any(spoke => is_overtight(wheel, spoke) and not is_overtight(start, spoke))
+    or start.offset() <= offset_tolerance < wheel.offset()
+    or wheel.offset() < -offset_tolerance <= start.offset()
 }
 
 pub fn Lesson.next(self) -> Lesson? { Lesson.all.get(Int(self) + 1) }

@@ -67,16 +67,16 @@ fn with_traces(app: App, layout: Layout) {
   ui.column(height: :fixed(layout.message_rows), () => message(app))
 }
 
-// The headings get whatever room is left. So does the gauge's line, when there's a cost to tell of.
+// The headings get whatever room is left. So does the gauge's line, when the message is long.
 fn words_only(app: App) {
   ui.label("Too small for the traces. Try 80 by 24.", style: Style { reverse: true })
-  has_cost = not app.cost().is_nothing()
+  is_long = wording.is_long(app)
   ui.with_size((_, _) => {
     ui.with_size((_, _) => traces.show_headings(app.wheel()))
-    if has_cost { gauge_line(app) }
+    if is_long { gauge_line(app) }
   })
 
-  if not has_cost { gauge_line(app) }
+  if not is_long { gauge_line(app) }
   verdict(app)
   message(app)
 }

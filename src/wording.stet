@@ -90,7 +90,7 @@ const hand_in_prompt = "Press h to hand this in."
 
 pub fn message(app: App) -> Text {
   match app.message {
-    :briefing => if passes(app.wheel()) { what_next(app) } else { app.exercise.briefing() }
+    :briefing => if passes(app.wheel()) { what_next(app) } else { briefing(app) }
     :advice(advice) => advice_text(app, advice)
     :no_advice_needed =>
       "Coach: this wheel passes, so there's nothing that you have to turn.\n" + hand_in_prompt
@@ -104,6 +104,25 @@ pub fn message(app: App) -> Text {
       :loosen => "{spoke_name(turn.spoke)} won't go any looser. Its nipple would fall off."
     }
   }
+}
+
+const at_the_start = "At the start (press c for advice now):"
+
+// A job's briefing says nothing of what's wrong, so it holds for any wheel.
+fn briefing(app: App) -> Text {
+  :lesson(lesson) = app.exercise else return app.exercise.briefing()
+  if lesson.would_mislead(app.wheel()) {
+    "This wheel has a fault that it didn't start with. Press c for the coach, or R to start again."
+  } else if app.wheel() != app.work.start {
+    "{at_the_start}\n{lesson.briefing()}"
+  } else {
+    lesson.briefing()
+  }
+}
+
+// Whether the message may take a third row of 80 columns.
+pub fn is_long(app: App) -> Bool {
+  not app.cost().is_nothing() or message(app).starts_with(at_the_start)
 }
 
 pub fn error_text(wheel: Wheel) -> Text { score.error(wheel).with_commas() }
