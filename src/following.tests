@@ -95,6 +95,20 @@ test "fifteen presses of f pass job 12" {
   expect passed.contains(" PASS ") and passed.contains("Error 304 ")
 }
 
+test "holding f down stops at each warning, and leaves that turn to the apprentice" {
+  set_time_limit(120s)
+  var stand = Stand.new()
+  held = stand.press("j34\r" + "f".repeat(each(2, 60)))
+  expect held.contains("Error 2,477 ") and held.contains("Gauge at L19 ")
+  expect held.contains("Warning: expect L21 slack.")
+
+  turned = stand.press("t")
+  expect turned.contains("Error 2,430 ") and turned.contains("L21 went slack")
+  stopped = stand.press("fffff")
+  expect stopped.contains("Error 2,372 ") and stopped.contains("Warning: expect L7 slack.")
+  expect stand.card().contains(" 3 turns and 4 hints.")
+}
+
 // In the first lesson, these keys leave R12 where the coach's next turn will make it slack.
 const weaken_r12 = right.repeat(11) + "llll"
 
