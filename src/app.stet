@@ -4,7 +4,7 @@ import ./coach { Advice }
 import ./exercises { Exercise }
 import ./grades { Grade, grade_of }
 import ./harm { Cost, cost_of }
-import ./inspection { passes }
+import ./inspection { faults, passes }
 import ./job_entry { JobEntry }
 import ./lessons { Lesson }
 import ./rotation { Rotation }
@@ -291,13 +291,10 @@ pub fn App.follow_coach(edit self) {
     == old @work.hints
       + if passes((old self).wheel()) or old @message is :advice(_) { 0 } else { 1 }
 
-  // **No cost comes unwarned.** What goes out of tolerance is just what the advice on show warned
-  // of, or nothing if there was none.
-  claim if old @message is :advice(_) {
-    (old self).cost().is_exact((old self).wheel(), @wheel())
-  } else {
-    (Cost {}).is_exact((old self).wheel(), @wheel())
-  }
+  // **Following costs nothing,** whatever was on show, so it's safe to do without looking. No spoke
+  // goes slack or overtight, and the verdict gains no reason.
+  claim (Cost {}).is_exact((old self).wheel(), @wheel())
+  claim every fault in faults(@wheel()) { faults((old self).wheel()).has(fault) }
 
   was_on_show = @message is :advice(_)
   @ask_coach()
