@@ -1,7 +1,7 @@
 # Notes
 
 ## Open questions about the spec
-- Should f make a turn that has a cost before its warning has been shown? The ticket for f says that there's no need to press c first, and doesn't mention warnings, but rule 9 says that no cost comes unwarned. Rule 9 is kept, so such a turn takes two presses, as the 34th of lesson 5 does. To make it one, rule 9 would need an exception for f.
+None.
 
 ## Rules that must always hold
 1. My wheel passes exactly when its wobble, hop, centering and tension are all within tolerance. A straight rim on slack spokes never passes.
@@ -19,6 +19,7 @@
 13. f never makes any turn but the one that the coach would advise for my wheel, and never more than one at a press.
 14. My card counts every turn and hint that I got by f, and none of them twice.
 15. No briefing asks me to tighten an overtight spoke or loosen a slack one.
+16. No presses of f, however quick, make a spoke slack or overtight, or add a fault.
 
 ## Other rules
 - A nipple goes 10 quarter turns looser than perfect, and 8 tighter. A turn past that is refused with a message, and the wheel stays as it was.
@@ -32,7 +33,7 @@
 - Advice that has costs comes under a warning, which names each spoke and gives the verdict's word for each fault. After that turn, the coach says what it cost in place of "good", and still says how far the error fell.
 - Advice and its warning stay on the screen until a spoke is turned, or a lesson or a job is opened. The traces don't move when either comes or goes.
 - f does just what c and then the advised t or l would do, so the wheel stops at the turned spoke. On a wheel that passes, f does just what c does, so a spinning wheel keeps spinning. It does nothing while help is up.
-- If the advice has costs and isn't on show yet, f does just what c does: it shows the advice under its warning, counts the hint, and turns nothing. The next f makes the turn, with no second hint.
+- f never makes a turn that has a cost, even after c. There it does just what c does, however often it's pressed. That turn is made with t, l or an arrow, with no second hint.
 - On a screen that's too small for the traces, the gauge's line of readings gives way to a warning, to what a turn cost, or to a briefing that's under "At the start".
 - While a lesson's wheel differs from its starting wheel, its briefing comes under "At the start (press c for advice now):". There's no briefing while a spoke is slack or overtight that didn't start so, or the rim fails centering on a side where it didn't at the start. The message then says that the wheel has a fault that it didn't start with, and offers c and R. Both are whole on any screen with traces. A job's briefing never changes.
 - Every lesson is open from the start, and always begins with the same wheel. Each lesson and job keeps its wheel until it's restarted, and a lesson has a check mark while that passes. Nothing is saved after quitting.

@@ -15,7 +15,7 @@ It's best on a terminal of 80 by 24 or more, and needs a font with braille chara
 | t or ↑ | Tightens the spoke at the gauge a quarter turn |
 | l or ↓ | Loosens it a quarter turn |
 | c | Asks the coach, who brings the spoke to the gauge, and warns of what the turn will cost |
-| f | Follows the coach for one quarter turn. If that has a cost that you haven't been warned of, it shows the warning, and the next f makes the turn |
+| f | Follows the coach for one quarter turn. It never makes a turn that has a cost. There it shows the warning, as c does, and you make the turn yourself with t, l or an arrow |
 | h | Hands the wheel in, and shows its card |
 | n, p | Opens the next lesson or job, or the previous one |
 | 1 to 7 | Opens a lesson |
@@ -66,12 +66,12 @@ These hold for every wheel, on either hub.
 - A wheel's grade is the best one whose four limits it meets, and it's a Fail exactly when it doesn't pass. The measurements that are found to miss a grade are exactly those past its limits.
 - Each lesson and job is first opened at its starting wheel, with no turns or hints, and a restart brings back that same wheel.
 - Each turn that isn't refused counts once, and a restart sets the turns to zero. Getting advice, by asking or by following, counts one hint unless it's already on show. Nothing else changes either count.
-- Following the coach makes just the advised turn, and stops the wheel at that spoke. If the advice has a cost and isn't on show yet, it gives the warning instead, and following again makes the turn. On a wheel that passes, nothing is turned or counted.
+- Following the coach makes just the advised turn, and stops the wheel at that spoke. If the advice has a cost, it gives the warning instead, however often you follow. So following never makes a spoke slack or overtight, or adds a fault. On a wheel that passes, nothing is turned or counted.
 - Handing in makes a card with the grade, turns and hints of the wheel in the stand. Nothing changes that card but handing the same wheel in again.
 
 The proofs are about the simplified model, and say nothing of a real wheel. They also leave out:
 - The keys, the words, the screen and the printed lines, which are only tested.
-- That you get to see a warning. If two presses of f arrive together, the turn is made before the warning is drawn.
+- That you get to see a warning. If c and t arrive together, the turn is made before the warning is drawn.
 - How long advice stays on show. Once it has gone, the same advice counts as another hint.
 
 The proof that the coach always has advice rests on a table of numbers for each hub. The build finds those, checks them in whole numbers with code that's proved, and stops if they don't hold. So a change to the model, the weights or the tolerances can't let the coach get stuck unnoticed. src/coach_proof/never_stuck.stet has the argument.
@@ -91,7 +91,7 @@ One rule is checked on every call, as the program runs: a job's wheel is drawn a
 - That the coach's count on a card is the number of turns that following it takes.
 - The words on the card, which grade it takes as the next one up, and the printed lines with their order. One test compares the cards and the lines with its own tally, after generated keys.
 - Typing a job's number, and that it and the card are whole on the smallest screens with traces.
-- That f gives the same screen and card as c and then t or l, and does nothing behind help, a card or j's question.
+- That f gives the same screen and card as c and then t or l, or as c alone at a warning, and does nothing behind help, a card or j's question.
 - The lessons and the keys. One test passes all seven lessons by doing just what the screen says.
 
 ## The code

@@ -264,12 +264,12 @@ pub fn App.ask_coach(edit self) {
   }
 }
 
-// Asks the coach, and makes the advised turn. If that has a cost that the apprentice hasn't been
-// warned of, it stops at the warning, and leaves the turn to the next call.
+// Asks the coach, and makes the advised turn. If that has a cost, it stops at the warning, and
+// leaves the turn to the apprentice.
 pub fn App.follow_coach(edit self) {
-  // **Just the coach's turn** is made, and it counts once. Only a new warning holds it back.
+  // **Just the coach's turn** is made, and it counts once. Only a warning holds it back.
   claim if coach.advise((old self).wheel()) is some(advice) {
-    if old @message is :advice(_) or cost_of((old self).wheel(), advice.outcome).is_nothing() {
+    if cost_of((old self).wheel(), advice.outcome).is_nothing() {
       (old self).wheel().turned(advice.turn) == some(@wheel())
         and @work.turns == old @work.turns + 1
         and @message == :advice_followed((old self).wheel())
@@ -296,8 +296,7 @@ pub fn App.follow_coach(edit self) {
   claim (Cost {}).is_exact((old self).wheel(), @wheel())
   claim every fault in faults(@wheel()) { faults((old self).wheel()).has(fault) }
 
-  was_on_show = @message is :advice(_)
   @ask_coach()
   :advice(advice) = @message else return
-  if was_on_show or @cost().is_nothing() { @turn(advice.turn.direction) }
+  if @cost().is_nothing() { @turn(advice.turn.direction) }
 }

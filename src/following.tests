@@ -112,15 +112,16 @@ test "holding f down stops at each warning, and leaves that turn to the apprenti
 // In the first lesson, these keys leave R12 where the coach's next turn will make it slack.
 const weaken_r12 = right.repeat(11) + "llll"
 
-test "a turn with a cost is only made once its warning has been shown, by f or by c" {
+test "at a turn with a cost, f does just what c does, and t, l or an arrow makes the turn" {
   var stand = Stand.new(each(least_sizes))
   _ = stand.press(weaken_r12)
   before = stand.app.wheel()
-  warned = in_one_line(stand.press(each("f", "c")))
-  expect warned.contains("Warning: expect R12 slack. Coach: tighten R10 ")
+  warned = stand.press(each("f", "c"))
+  expect in_one_line(warned).contains("Warning: expect R12 slack. Coach: tighten R10 ")
+  expect stand.press(each("f", "fff", "] f")) == warned
   expect stand.app.wheel() == before and stand.card().contains(" 4 turns and 1 hint.")
 
-  expect in_one_line(stand.expect_follows(:tighten, "R10")).contains("R12 went slack")
+  expect in_one_line(stand.press(each("t", "\x1b[A"))).contains("R12 went slack")
   expect stand.card().contains(" 5 turns and 1 hint.")
 }
 
@@ -130,13 +131,10 @@ test "f warns again if the warning has gone from the screen" {
   expect stand.card().contains(" 4 turns and 2 hints.")
 }
 
-// What f stands for: c, and then the key that the screen gives, unless c brought a new warning.
+// What f stands for: c, and then the key that the screen gives, unless there's a warning.
 fn Stand.follow_by_hand(edit self) -> Text {
-  was_warned = @press("").contains("Warning: ")
   advised = @press("c")
-  if advised.contains(" PASS ") or (advised.contains("Warning: ") and not was_warned) {
-    return advised
-  }
+  if advised.contains(" PASS ") or advised.contains("Warning: ") { return advised }
 
   @press(if advised.contains("Press t,") { "t" } else { "l" })
 }
@@ -167,7 +165,7 @@ test "in the slack lesson, f stops for just the 34th turn's warning, and counts 
   var stand = Stand.new()
   _ = stand.press("5")
   for press in 1..=65 {
-    screen = stand.press("f")
+    screen = stand.press(if press == 35 { "ft" } else { "f" })
     expect screen.contains("Warning: expect L1 slack.") == (press == 34)
     expect screen.contains("L1 went slack") == (press == 35)
     expect screen.contains(" PASS ") == (press == 65)
@@ -180,5 +178,8 @@ test "help lists f, and the bottom line of keys doesn't" {
   var stand = Stand.new()
   expect stand.press("").lines()[23].trim()
     == "space spin  ←→ spoke  t tighten  l loosen  c coach  n next  ? help  q quit"
-  expect dialog_words(stand.press("?")).contains(" f follow the coach ")
+  expect dialog_words(stand.press("?")).contains(
+    " f follow the coach for one turn, but never a turn that has a cost. "
+      + "After a warning, make that turn yourself with t, l or an arrow "
+  )
 }

@@ -8,7 +8,8 @@ const keys = [
   ("t ↑", "tighten that spoke a quarter turn"),
   ("l ↓", "loosen it a quarter turn"),
   ("c", "ask the coach for a turn"),
-  ("f", "follow the coach for one turn. If it warns you, press f again"),
+  ("f", "follow the coach for one turn, but never a turn that has a cost."),
+  ("", "After a warning, make that turn yourself with t, l or an arrow"),
   ("h", "hand this wheel in for a grade"),
   ("n p", "next or previous lesson or job, or 1 to 7 to pick a lesson"),
   ("j", "take on a customer's wheel, by its job number"),
@@ -30,8 +31,14 @@ pub fn show() -> Bool {
   var is_closed = false
   ui.dialog("help", "Wheel truing stand", width: :at_most(78), gap: 1, () => {
     // A small screen shows only the top of the page at first, so these two go there.
-    ui.text("Press Esc or ? to go back. Page Up and Page Down scroll.", style: Style { dim: true })
-    ui.text(about_the_model)
+    ui.column(() => {
+      ui.text("Press Esc or ? to go back. Page Up and Page Down scroll.", style: Style {
+        dim: true,
+      })
+
+      ui.text(about_the_model)
+    })
+
     ui.column(() => {
       for (key, action) in keys {
         ui.styled_text([

@@ -50,7 +50,11 @@ fn play(columns: tui.Dimension, rows: tui.Dimension) {
   // Holding f down passes a job, and then does no more.
   terminal.add("hj12\r{"f".repeat(100)}h".bytes)
   wait_for(terminal, edit screen, "15 turns and 15 hints")
-  terminal.add("q".bytes)
+
+  // It stops at a warning, which is drawn however quickly the presses come.
+  terminal.add("hj34\r{"f".repeat(60)}".bytes)
+  wait_for(terminal, edit screen, "Warning: expect L21 slack.")
+  terminal.add("hq".bytes)
 
   // Read to the end, since it can't end while the terminal's buffer is full.
   while tasks.limit_waits(10s, () => terminal.next()) is some(output) { _ = screen.push(output) }
@@ -58,7 +62,7 @@ fn play(columns: tui.Dimension, rows: tui.Dimension) {
 
   printed = screen.frame(0).text()
   expected = "Lesson 5: Pass, turns 64, hints 0\nJob 12: Pass, turns 15, hints 15\n"
-    + "Job 9999: Fail, turns 0, hints 0"
+    + "Job 34: Fail, turns 0, hints 1\nJob 9999: Fail, turns 0, hints 0"
   if printed.trim() != expected { panic("it printed {printed}") }
 }
 
