@@ -64,6 +64,13 @@ pub type App {
     score.described_error(@wheel()) < score.described_error(before)
   }
 
+  // **Advice stays, as one hint,** until a spoke really turns, or a wheel is opened or restarted.
+  claim every method except [open, open_typed_job, restart] {
+    if old @message is :advice(_) and @wheel() == (old self).wheel() {
+      @message == old @message and @work.hints == old @work.hints
+    }
+  }
+
   // A job's starting wheel is slow to draw, so it's kept. The copy is always the right one.
   claim @work.start == @exercise.starting_wheel()
   claim every exercise, work in @set_aside { work.start == exercise.starting_wheel() }
