@@ -20,6 +20,7 @@ None.
 14. My card counts every turn and hint that I got by f, and none of them twice.
 15. No briefing asks me to tighten an overtight spoke or loosen a slack one.
 16. No presses of f, however quick, make a spoke slack or overtight, or add a fault.
+17. Advice counts as one hint until a spoke really turns, or I open or restart a wheel.
 
 ## Other rules
 - A nipple goes 10 quarter turns looser than perfect, and 8 tighter. A turn past that is refused with a message, and the wheel stays as it was.
@@ -31,7 +32,8 @@ None.
 - Advice is "mainly for" a measurement whose part of the error falls. Of those, it's the one that comes furthest toward its tolerance, or else the one whose part falls most. That goes by its total around the rim, even if its worst reading gets worse.
 - A turn's costs are each spoke that it makes slack or overtight, even if others already are, and each fault of wobble, hop or centering that it adds. No other worse reading is a cost.
 - Advice that has costs comes under a warning, which names each spoke and gives the verdict's word for each fault. After that turn, the coach says what it cost in place of "good", and still says how far the error fell.
-- Advice and its warning stay on the screen until a spoke is turned, or a lesson or a job is opened. The traces don't move when either comes or goes.
+- Advice and its warning stay on the screen until a spoke really turns, or a lesson or a job is opened or restarted. The traces don't move when either comes or goes.
+- A refusal takes the place of the advice's line about which key to press, or of the whole message if no advice is on show. It stays until the next c, f or turn, or until a wheel is opened or restarted.
 - f does just what c and then the advised t or l would do, so the wheel stops at the turned spoke. On a wheel that passes, f does just what c does, so a spinning wheel keeps spinning. It does nothing while help is up.
 - f never makes a turn that has a cost, even after c. There it does just what c does, however often it's pressed. That turn is made with t, l or an arrow, with no second hint.
 - On a screen that's too small for the traces, the gauge's line of readings gives way to a warning, to what a turn cost, or to a briefing that's under "At the start".

@@ -66,13 +66,13 @@ These hold for every wheel, on either hub.
 - A wheel's grade is the best one whose four limits it meets, and it's a Fail exactly when it doesn't pass. The measurements that are found to miss a grade are exactly those past its limits.
 - Each lesson and job is first opened at its starting wheel, with no turns or hints, and a restart brings back that same wheel.
 - Each turn that isn't refused counts once, and a restart sets the turns to zero. Getting advice, by asking or by following, counts one hint unless it's already on show. Nothing else changes either count.
+- Advice stays on show, and counts as one hint, until a spoke really turns or a wheel is opened or restarted. A refused turn leaves it and its warning as they were.
 - Following the coach makes just the advised turn, and stops the wheel at that spoke. If the advice has a cost, it gives the warning instead, however often you follow. So following never makes a spoke slack or overtight, or adds a fault. On a wheel that passes, nothing is turned or counted.
 - Handing in makes a card with the grade, turns and hints of the wheel in the stand. Nothing changes that card but handing the same wheel in again.
 
 The proofs are about the simplified model, and say nothing of a real wheel. They also leave out:
 - The keys, the words, the screen and the printed lines, which are only tested.
 - That you get to see a warning. If c and t arrive together, the turn is made before the warning is drawn.
-- How long advice stays on show. Once it has gone, the same advice counts as another hint.
 
 The proof that the coach always has advice rests on a table of numbers for each hub. The build finds those, checks them in whole numbers with code that's proved, and stops if they don't hold. So a change to the model, the weights or the tolerances can't let the coach get stuck unnoticed. src/coach_proof/never_stuck.stet has the argument.
 
@@ -86,6 +86,7 @@ One rule is checked on every call, as the program runs: a job's wheel is drawn a
 - The words on the screen: the headings, the readings, the verdict with its reasons, and the advice with its warning. Any screen with traces has every reading, the error, the verdict, the advice and the warning in full. Under 80 columns, the limits, the lessons' tabs, the title and the kgf may be cut. Without traces, the verdict, the advice and the warning are whole down to 80 by 7 or 40 by 13.
 - That a lesson's briefing is marked once its wheel has changed, and is taken away before it could ask you to tighten an overtight spoke or loosen a slack one. Tests obey each briefing to the end of the thread, and check the message on generated wheels.
 - That the warning on the screen, and what the coach says after the turn, name just what went out of tolerance, and that the traces don't jump.
+- That a refused turn is reported under any advice and warning, and that all three are whole wherever the advice is.
 - That "Simplified model" is on any screen of 16 columns or more, even with help open.
 - That all 9,999 jobs open and differ. slow/every_job.stet checks each one, and isn't in the gate, so run it after changing the jobs, the coach or the model. The gate checks the mix of faults in jobs 1 to 100, and that jobs 1 and 12 are the wheels that they've always been.
 - That the coach's count on a card is the number of turns that following it takes.

@@ -12,12 +12,7 @@ import ./score
 import ./wheel { Direction, Turn, Wheel }
 
 // What the stand has to say about the last thing that was done.
-pub type Message =
-  | briefing
-  | end_of_thread(Turn)
-  | advice(Advice)
-  | no_advice_needed
-  | advice_followed(before: Wheel)
+pub type Message = briefing | advice(Advice) | no_advice_needed | advice_followed(before: Wheel)
 
 // How far the apprentice has got with one wheel.
 pub data Work { start: Wheel, wheel: Wheel, turns: Int = 0, hints: Int = 0 }
@@ -44,6 +39,8 @@ pub type App {
   pub readonly cards: Map<Exercise, Card> = Map(),
   pub readonly rotation: Rotation = Rotation.new(),
   pub readonly message: Message = :briefing,
+  // A turn that was just refused at the end of its thread. It leaves any advice on show.
+  pub readonly refused: Turn? = none,
   pub readonly dialog: Dialog? = none,
 }
   // **Advice is never stale.** What's on show is a turn that improves the wheel in the stand.
@@ -153,7 +150,7 @@ pub fn App.open(edit self, exercise: Exercise) {
 
   @set_aside[@exercise] = @work
   @work = @set_aside.swap_remove(exercise) else Work.new(exercise)
-  (@exercise, @rotation, @message) = (exercise, Rotation.new(), :briefing)
+  (@exercise, @rotation, @message, @refused) = (exercise, Rotation.new(), :briefing, none)
 }
 
 pub fn App.restart(edit self) {
@@ -194,6 +191,9 @@ pub fn App.erase_digit(edit self) {
 }
 
 pub fn App.open_typed_job(edit self) {
+  // A number that's refused opens nothing, so it leaves any advice on show.
+  claim @dialog is none or @message == old @message
+
   some(:job_prompt(typed)) = @dialog else return
   var entry = typed
   if entry.submit(job => @work_on(:job(job)) is not none) is some(job) {
@@ -227,26 +227,34 @@ pub fn App.turn(edit self, direction: Direction) {
 
   // **Every turn counts,** unless it's refused.
   claim @work.turns == old @work.turns + if @wheel() == (old self).wheel() { 0 } else { 1 }
+  claim if @wheel() == (old self).wheel() {
+    @refused == some(Turn { spoke: @rotation.spoke, direction })
+  } else {
+    @refused is none
+  }
 
   // **A warning comes true.** The advised turn is reported with the cost that was warned of, and
-  // any other turn with none.
+  // any other turn with none. A refusal leaves the warning as it was.
   claim if old @message is :advice(advice)
       and advice.turn == (Turn { spoke: @rotation.spoke, direction }) {
     @message == :advice_followed((old self).wheel()) and @cost() == (old self).cost()
+  } else if old @message is :advice(_) and @wheel() == (old self).wheel() {
+    @cost() == (old self).cost()
   } else {
-    @message is :briefing | :end_of_thread(_) and @cost().is_nothing()
+    @message is :briefing and @cost().is_nothing()
   }
 
   turn = Turn { spoke: @rotation.spoke, direction }
   @rotation.stop_at(turn.spoke)
   after = @wheel().turned(turn) else {
-    @message = :end_of_thread(turn)
+    @refused = turn
+    if @message is not :advice(_) { @message = :briefing }
     return
   }
 
   was_advised = @message is :advice(advice) and advice.turn == turn
   @message = if was_advised { :advice_followed(@wheel()) } else { :briefing }
-  (@work.wheel, @work.turns) = (after, @work.turns + 1)
+  (@work.wheel, @work.turns, @refused) = (after, @work.turns + 1, none)
 }
 
 // The coach brings the spoke to the gauge, but leaves the turn to the apprentice.
@@ -262,6 +270,7 @@ pub fn App.ask_coach(edit self) {
     == old @work.hints
       + if @message is :advice(_) and old @message is not :advice(_) { 1 } else { 0 }
 
+  @refused = none
   if coach.advise(@wheel()) is some(advice) {
     if @message is not :advice(_) { @work.hints += 1 }
     @rotation.stop_at(advice.turn.spoke)

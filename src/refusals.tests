@@ -1,5 +1,7 @@
 // What becomes of the coach's advice when a turn is refused.
-import ./stand { Stand, dialog_words, heading_rows, in_one_line, least_sizes }
+import ./lessons { Lesson }
+import ./stand { Stand, dialog_words, heading_rows, in_one_line, least_sizes, name_of }
+import ./wheel { Nipple, Spoke }
 
 const right = "\x1b[C"
 
@@ -26,4 +28,49 @@ test "a warning, its advice and a refusal are all whole, and the traces don't mo
 
   expect in_one_line(stand.press("t")).contains("R12 went slack")
   expect dialog_words(stand.press("h")).contains(" 7 turns and 1 hint.")
+}
+
+test "a refusal stays until the next c, f or turn, or until a wheel is opened" {
+  var stand = Stand.new()
+  advised = stand.press("cllc")
+  expect stand.press("l] hh??").contains("R10 won't go any looser")
+
+  key = each("c", "f", "t", "1", "R")
+  after = stand.press(key)
+  expect not after.contains("won't")
+  if key == "c" { expect after == advised }
+}
+
+test "a refusal is the whole message when no advice is on show" {
+  var stand = Stand.new()
+  expect stand.press("ttttttttt").contains("\nL1 won't go any tighter. Its nipple would strip.\n\n")
+}
+
+type Roughly = Int where -4 <= it <= 4
+
+test "a refusal at any spoke changes only the advice's last line, wherever the advice is whole" (
+  lesson: Lesson,
+  nipples: [Roughly; 32],
+  stuck: Spoke,
+  is_tight: Bool,
+) {
+  set_time_limit(120s)
+  var held = nipples.map(nipple => Nipple(nipple))
+  held[stuck] = if is_tight { 8 } else { -10 }
+  var stand = Stand.holding(lesson, held)
+  (_, some(advised)) = in_one_line(stand.press("c")).cut_text(" FAIL ") else return
+
+  (key, refusal) = if is_tight {
+    ("t", "tighter. Its nipple would strip.")
+  } else {
+    ("l", "looser. Its nipple would fall off.")
+  }
+
+  stand.app.move_by(i8(stuck - stand.app.rotation.spoke))
+  _ = stand.press(key)
+  expected = "{advised.cut_text(" Press ").0} {name_of(stuck)} won't go any {refusal} space spin"
+  for size in least_sizes + [(80, 7), (40, 13)] {
+    stand.session.resize(size)
+    expect in_one_line(stand.press("")).contains(expected)
+  }
 }

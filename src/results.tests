@@ -41,7 +41,7 @@ fn earned(wheel: Wheel) -> Str {
   if is_within(wheel, 300, 500, 20) { "Pass" } else { "Fail" }
 }
 
-fn has_advice(screen: Str) -> Bool { screen.contains("the error will fall") }
+fn has_advice(screen: Str) -> Bool { screen.contains(" a quarter turn, mainly for ") }
 
 fn Tally.turn(edit self, edit stand: Stand, key: Str) {
   if not stand.press(key).contains("won't go any") { @turns += 1 }

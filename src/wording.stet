@@ -7,7 +7,7 @@ import ./lessons { Lesson }
 import ./plot { spoke_name }
 import ./score
 import ./wheel {
-  Hub, Microns, Permille, Spoke, Wheel, all_spokes, perfect_tension, side_of, target_kgf,
+  Hub, Microns, Permille, Spoke, Turn, Wheel, all_spokes, perfect_tension, side_of, target_kgf,
 }
 
 // Numbers are rounded away from perfect, so one that's out of tolerance never looks as if it's in.
@@ -89,6 +89,8 @@ fn spokes_where(is_counted: fn(Spoke) -> Bool) -> Text {
 const hand_in_prompt = "Press h to hand this in."
 
 pub fn message(app: App) -> Text {
+  if app.refused is some(turn) and app.message is not :advice(_) { return refusal_text(turn) }
+
   match app.message {
     :briefing => if passes(app.wheel()) { what_next(app) } else { briefing(app) }
     :advice(advice) => advice_text(app, advice)
@@ -99,10 +101,13 @@ pub fn message(app: App) -> Text {
     } else {
       followed_text(app, before)
     }
-    :end_of_thread(turn) => match turn.direction {
-      :tighten => "{spoke_name(turn.spoke)} won't go any tighter. Its nipple would strip."
-      :loosen => "{spoke_name(turn.spoke)} won't go any looser. Its nipple would fall off."
-    }
+  }
+}
+
+fn refusal_text(turn: Turn) -> Text {
+  match turn.direction {
+    :tighten => "{spoke_name(turn.spoke)} won't go any tighter. Its nipple would strip."
+    :loosen => "{spoke_name(turn.spoke)} won't go any looser. Its nipple would fall off."
   }
 }
 
@@ -130,6 +135,18 @@ pub fn error_text(wheel: Wheel) -> Text { score.error(wheel).with_commas() }
 fn advice_text(app: App, advice: Advice) -> Text {
   proved require app.message == :advice(advice)
 
+  // With a warning above it, the smallest screens have no row for a refusal as well as the prompt.
+  last_line = if app.refused is some(turn) {
+    refusal_text(turn)
+  } else {
+    advice_prompt(app, advice)
+  }
+
+  "Coach: {advice.turn.direction.name} {spoke_name(advice.turn.spoke)} a quarter turn, "
+    + "mainly for the {advice.main_benefit(app.wheel()).name}.\n{last_line}"
+}
+
+fn advice_prompt(app: App, advice: Advice) -> Text {
   (wheel, turn) = (app.wheel(), advice.turn)
   key = if turn.direction is :tighten { "t" } else { "l" }
 
@@ -141,9 +158,7 @@ fn advice_text(app: App, advice: Advice) -> Text {
     "Stop at {spoke_name(turn.spoke)} and press {key}"
   }
 
-  "Coach: {turn.direction.name} {spoke_name(turn.spoke)} a quarter turn, "
-    + "mainly for the {advice.main_benefit(wheel).name}.\n"
-    + "{prompt}, and the error will fall from {error_text(wheel)} to {error_text(advice.outcome)}."
+  "{prompt}, and the error will fall from {error_text(wheel)} to {error_text(advice.outcome)}."
 }
 
 // The line that goes above advice that has a cost.
