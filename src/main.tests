@@ -90,3 +90,30 @@ test "while a job's number is asked for, Ctrl-C works, and q and Ctrl-Z don't" {
 test "a job that's passed by f is printed with each turn and hint" {
   expect run_typing(["j12\r", "f".repeat(15), "hq"]) == (0, "Job 12: Pass, turns 15, hints 15\n")
 }
+
+// These end with a late Ctrl-C, so that a lost q fails the test and doesn't hang it.
+test "Esc and a quick j cancel one number, and ask for another" {
+  expect run_typing(["j7{escape}j12\r", "h", "{escape}q", "\x03"])
+    == (0, "Job 12: Fail, turns 0, hints 0\n")
+  expect Stdout.out.contains("1,908")
+}
+
+test "Esc closes any dialog, and a key that comes with it then does its usual job" {
+  dialog = each("?", "j7", "h")
+  (keys, exit_code, printed) = each(
+    ("hq", 0, "Lesson 1: Fail, turns 0, hints 0\n"),
+    ("fffffhq", 0, "Lesson 1: Pass, turns 5, hints 5\n"),
+    ("]thq", 0, "Lesson 1: Fail, turns 1, hints 0\n"),
+    ("{escape}chq", 0, "Lesson 1: Fail, turns 0, hints 1\n"),
+    ("{escape}[Ahq", 0, "Lesson 1: Fail, turns 1, hints 0\n"),
+    ("{escape}OBhq", 0, "Lesson 1: Fail, turns 1, hints 0\n"),
+    ("h{escape}\x03q", 130, "Lesson 1: Fail, turns 0, hints 0\n"),
+  )
+
+  expect run_typing(["{dialog}{escape}{keys}", "\x03"]) == (u8(exit_code), printed)
+}
+
+test "the Esc that begins an arrow's code, or Page Up's or Page Down's, isn't a key" {
+  code = each("[A", "[B", "[C", "[D", "OA", "[5~", "[6~")
+  expect run_typing(["j1{escape}{code}2\rhq", "\x03"]) == (0, "Job 12: Fail, turns 0, hints 0\n")
+}
