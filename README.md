@@ -26,6 +26,10 @@ It's best on a terminal of 80 by 24 or more, and needs a font with braille chara
 
 To pass the first lesson, press c, and then t five times. To watch the coach do it, press f five times.
 
+Esc and a quick second key count as two keys, and Alt with a letter counts as Esc and that letter. The limit is where they spell one of the terminal's own codes. That takes a key within about 50 ms of the Esc, as a slow connection may deliver it:
+- Esc and [, or Esc and a capital O, begin the code of a special key such as an arrow. Both are lost, and so is whatever completes the code, which is usually one more key.
+- These begin a terminal's reply: Esc and ] before a digit, l or L; Esc and P before a digit, ! or >; and Esc and _ before G. They're lost, with what you type until you pause for a second, or press an arrow or Ctrl-C.
+
 ## Jobs and grades
 A job is a customer's wheel, and you aren't told what's wrong with it. Its number gives the same wheel on any machine, so a class can share it. Odd jobs are front wheels, and even jobs rear.
 
@@ -93,6 +97,7 @@ One rule is checked on every call, as the program runs: a job's wheel is drawn a
 - The words on the card, which grade it takes as the next one up, and the printed lines with their order. One test compares the cards and the lines with its own tally, after generated keys.
 - Typing a job's number, and that it and the card are whole on the smallest screens with traces.
 - That f gives the same screen and card as c and then t or l, or as c alone at a warning, and does nothing behind help, a card or j's question.
+- That Esc closes each dialog without losing the key that comes with it.
 - The lessons and the keys. One test passes all seven lessons by doing just what the screen says.
 
 ## The code

@@ -17,8 +17,9 @@ data Options is cli.Cli {}
 // How long the program has to finish after a signal such as SIGTERM.
 const time_to_stop = 5s
 
-// The stand is worked by keys alone, so the mouse is left for selecting text.
-const screen_options = ui.Options { uses_mouse: false }
+// The stand is worked by keys alone, so the mouse is left for selecting text. No key uses Alt, so
+// Esc and a quick second key are two keys.
+const screen_options = ui.Options { uses_mouse: false, uses_alt: false }
 
 // Takes over the terminal, runs the view until it ends, and then puts the terminal back.
 fn run_on_screen(edit app: App) -> ui.Ending {

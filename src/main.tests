@@ -37,7 +37,7 @@ test "it says so if there's no terminal" {
   expect main() == 1 and Log.lines.any(line => line.contains("can't use the terminal"))
 }
 
-// Runs the program, typing a second apart so that Esc isn't read as Alt. Returns its exit code, and
+// Runs the program, sending each piece at once, a second after the last. Returns its exit code, and
 // what it printed once it had left its own screen.
 fn run_typing(pieces: [Str]) -> (u8, Text) {
   run_as_written()

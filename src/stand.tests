@@ -46,7 +46,7 @@ pub fn Stand.frame(edit self) -> Frame {
 
 // Returns the text on the screen after these keys are typed.
 pub fn Stand.press(edit self, keys: Str) -> Text {
-  @session.send_keys(keys)
+  @session.send_keys(keys, uses_alt: false)
   @frame().text()
 }
 

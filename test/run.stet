@@ -54,7 +54,11 @@ fn play(columns: tui.Dimension, rows: tui.Dimension) {
   // It stops at a warning, which is drawn however quickly the presses come.
   terminal.add("hj34\r{"f".repeat(60)}".bytes)
   wait_for(terminal, edit screen, "Warning: expect L21 slack.")
-  terminal.add("hq".bytes)
+
+  // Esc doesn't swallow the key that comes with it.
+  terminal.add("h\x1bj7\x1bj12\r".bytes)
+  wait_for(terminal, edit screen, "Job 12, rear wheel")
+  terminal.add("h\x1bq".bytes)
 
   // Read to the end, since it can't end while the terminal's buffer is full.
   while tasks.limit_waits(10s, () => terminal.next()) is some(output) { _ = screen.push(output) }
