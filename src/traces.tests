@@ -210,6 +210,58 @@ test "both edges of each allowed band are drawn" {
   expect Set.of(dots.filter(dot => dot.style.dim).map(dot => dot.y)).size == 2
 }
 
+const hub_label = "hub's middle"
+
+fn wobble_rows(frame: Frame) -> List<List<Run>> {
+  frame.runs()[row_starting(frame, "Wobble") + 1..row_starting(frame, "Hop")]
+}
+
+// All that's on a trace's row but its dots and the gauge's line.
+fn words_on(row: [Run]) -> Text {
+  var words = ""
+  for run in row {
+    for char in run.text.chars {
+      words.push_char(if Int(char) < 128 { char } else { ' ' })
+    }
+  }
+
+  words.trim()
+}
+
+// Each column of dots has some of the line, which touches that of the column before.
+fn expect_unbroken(dots: [Dot], columns: Int) {
+  var heights = List.filled(2 * columns, List<Int>())
+  for dot in dots {
+    if dot.style.color is :red | :green { heights[dot.x].push(dot.y) }
+  }
+
+  for x in 1..heights.size {
+    expect heights[x].any(y => heights[x - 1].any(before => (y - before).abs() <= 1))
+  }
+}
+
+test "the wobble trace doesn't cut the hub's label, as a job's wheel is taken once around" {
+  set_time_limit(120s)
+  var stand = Stand.new()
+  _ = stand.press("j{each(8, 12, 16, 19, 58)}\r")
+  for _ in 0..32 {
+    _ = stand.press("\x1b[C")
+
+    // The wheel comes to rest in four ticks.
+    for _ in 0..=4 {
+      rows = wobble_rows(stand.frame())
+      for row in rows {
+        if not words_on(row).is_empty() { expect words_on(row) == hub_label }
+      }
+
+      expect_unbroken(dots_in(rows), 80)
+      stand.app.tick()
+    }
+  }
+
+  expect stand.press("7").contains(hub_label)
+}
+
 // The words that follow a heading's name, up to its limit.
 fn status_after(screen: Str, name: Str) -> Text {
   (_, some(rest)) = screen.cut_text(name) else panic("there's no heading {name}")
