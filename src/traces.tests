@@ -2,7 +2,7 @@
 // its heading, and a spoke by its name. They use none of the drawing code to say what's right.
 import extra/tui { Color, Frame }
 import ./lessons { Lesson }
-import ./stand { Stand, column_of, name_of }
+import ./stand { Stand, column_of, least_sizes, name_of }
 import ./wheel { Nipple, Spoke }
 
 // One braille dot, counted from the top left of its trace.
@@ -260,6 +260,38 @@ test "the wobble trace doesn't cut the hub's label, as a job's wheel is taken on
   }
 
   expect stand.press("7").contains(hub_label)
+}
+
+// A turn more or less on each left spoke takes the rim off center, but within reach of its wobble.
+type Lean = Int where -1 <= it <= 1
+
+test "the hub's label is whole and on its line, or there's no room for it, and it hides no reading" (
+  lesson: Lesson,
+  nipples: [Slightly; 32],
+  lean: Lean,
+  ticks: u8,
+  extra_size: (u8, u8),
+) {
+  set_time_limit(120s)
+  held = all_spokes.map(spoke => Nipple(nipples[spoke] + if spoke % 2 == 0 { lean } else { 0 }))
+  var stand = Stand.holding(lesson, held)
+  stand.app.spin_or_stop()
+  for _ in 0..ticks { stand.app.tick() }
+  for (columns, rows) in least_sizes {
+    stand.session.resize((columns + extra_size.0 % 70, rows + extra_size.1 % 30))
+    frame = stand.frame()
+    expect_unbroken(dots_in(wobble_rows(frame)), frame.columns)
+    for row in wobble_rows(frame) {
+      hub_line = row.filter(run => run.style.color == :blue)
+      if words_on(row).is_empty() {
+        // The label needs a space and a dot of its line after it.
+        expect hub_line.all(run => run.text.char_count() < hub_label.size + 2)
+      } else {
+        expect words_on(row) == hub_label
+        expect hub_line.any(run => run.text.contains(hub_label) and not dots_in([[run]]).is_empty())
+      }
+    }
+  }
 }
 
 // The words that follow a heading's name, up to its limit.
