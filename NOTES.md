@@ -42,6 +42,7 @@ None.
 - Help begins with how to leave it and what the model leaves out. If it doesn't fit, Page Up and Page Down scroll it.
 - Readings are drawn on top of the gauge's line, so on a short screen they can hide all of it. The chosen spoke's name stays marked.
 - A spoke's name that doesn't fit whole at the screen's edge is left out, whether the wheel is stopped or spinning. Its readings are still drawn, and no other name moves. Under 64 columns, only every second spoke on each side is named.
+- The label "hub's middle" takes the leftmost stretch of its dotted line that's clear of the readings and the gauge's line, with room for a space and a dot after it. So it can move as the wheel does. If there's no such stretch, it's left out.
 - A trace's scale widens when a reading needs the room, and is never narrower than at the start of the lesson or job.
 - A job is a mix of loose spokes, tight spokes, a wobble, a high or flat spot, general slackness and an off-center rim, anywhere around the wheel, over slightly uneven tension. Among jobs 1 to 100, each of the verdict's five reasons is present in at least ten, and absent in at least ten.
 - A job's title and briefing give its number, and front or rear, and not what's wrong. Under 80 columns, its title takes the place of the lessons' tabs.

@@ -87,6 +87,7 @@ One rule is checked on every call, as the program runs: a job's wheel is drawn a
 - Which of the least harmful turns the coach picks, and which of the measurements that gain it names.
 - That the traces show the wheel in the stand. Tests read the dots back off the screen, on generated wheels at 64 to 133 columns, and check each spoke's height and color above its name.
 - That every name under the traces is whole and under its own spoke, at 40 to 200 columns, whether the wheel is moving or still.
+- That the label "hub's middle" is whole and on its dotted line, or left out where there's no room, and never hides a reading.
 - The words on the screen: the headings, the readings, the verdict with its reasons, and the advice with its warning. Any screen with traces has every reading, the error, the verdict, the advice and the warning in full. Under 80 columns, the limits, the lessons' tabs, the title and the kgf may be cut. Without traces, the verdict, the advice and the warning are whole down to 80 by 7 or 40 by 13.
 - That a lesson's briefing is marked once its wheel has changed, and is taken away before it could ask you to tighten an overtight spoke or loosen a slack one. Tests obey each briefing to the end of the thread, and check the message on generated wheels.
 - That the warning on the screen, and what the coach says after the turn, name just what went out of tolerance, and that the traces don't jump.

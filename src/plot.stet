@@ -132,13 +132,33 @@ fn Layer.paint(self, edit frame: Frame) {
   }
 }
 
+// The first column from which this many cells of a row are clear of the layer and the gauge's line.
+fn Layer.find_gap(self, row: Int, width: Size) -> Int? {
+  var start = 0
+  for column in 0..@columns {
+    if @cells.has((column, row)) or column == gauge_column(@columns) {
+      start = column + 1
+    } else if column + 1 - start == width {
+      return start
+    }
+  }
+
+  none
+}
+
+const hub_label = "hub's middle "
+
 // Shows where the rim should be, when it's so far off center that its band no longer does.
-fn mark_hub(edit frame: Frame, range: Range) {
+fn mark_hub(edit frame: Frame, readings: Layer) {
   style = Style { color: :blue, bold: true }
-  var hub = Layer { columns: frame.columns, rows: frame.rows, range }
+  var hub = Layer { columns: frame.columns, rows: frame.rows, range: readings.range }
   hub.dotted_line(0, style)
   hub.paint(edit frame)
-  frame.put(0, hub.dot_row(0.0) / 4, "hub's middle ", style)
+
+  // Without a dot of its own line beside it, the label would seem to name the rim's.
+  row = hub.dot_row(0.0) / 4
+  column = readings.find_gap(row, hub_label.size + 1) else return
+  frame.put(column, row, hub_label, style)
 }
 
 pub fn draw_trace(edit frame: Frame, shown: Trace, range: Range, position: F64) {
@@ -146,17 +166,17 @@ pub fn draw_trace(edit frame: Frame, shown: Trace, range: Range, position: F64) 
 
   var guides = Layer { columns: frame.columns, rows: frame.rows, range }
   var readings = copy guides
-  guides.dotted_line(shown.middle + shown.tolerance, Style { dim: true })
-  guides.dotted_line(shown.middle - shown.tolerance, Style { dim: true })
-  guides.paint(edit frame)
-  if shown.middle.abs() > shown.tolerance { mark_hub(edit frame, range) }
-  for row in 0..frame.rows {
-    frame.put(gauge_column(frame.columns), row, "│", gauge_style)
-  }
-
   match shown.shape {
     :line => readings.line(shown, position)
     :bars => readings.bars(shown, position)
+  }
+
+  guides.dotted_line(shown.middle + shown.tolerance, Style { dim: true })
+  guides.dotted_line(shown.middle - shown.tolerance, Style { dim: true })
+  guides.paint(edit frame)
+  if shown.middle.abs() > shown.tolerance { mark_hub(edit frame, readings) }
+  for row in 0..frame.rows {
+    frame.put(gauge_column(frame.columns), row, "│", gauge_style)
   }
 
   readings.paint(edit frame)
