@@ -53,4 +53,4 @@ None.
 - While the card is up, only Esc, h, q and Ctrl-C work. The wheel waits behind the card and behind j's question, so closing either leaves it, and any advice, as they were.
 - The typed number and the card show in full on any screen with traces.
 - The message on a passing wheel mentions h. The coach still stops at a pass.
-- A wheel's printed line comes from its latest card, even if an earlier one was better. Later turns or restarts don't alter it. The lines are printed if a signal stops the program, too.
+- A wheel's printed line comes from its latest card, even if an earlier one was better. Later turns or restarts don't alter it. The lines are also printed if SIGTERM, SIGINT, SIGHUP or SIGQUIT stops the program, on a terminal that's still reading.

@@ -1,4 +1,5 @@
 # Reviews
+Nothing below is still open. Each bug has been fixed, and the owner has settled each question. NOTES.md has the rules as they stand.
 
 ## 2027-01-06, at 69e0adf
 No new bug. This looked where the review below didn't. The code is the same, so that review's bug and questions still stand. Each input starts from a fresh run of the built program, at 80 by 24 unless it gives a size.

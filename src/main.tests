@@ -62,6 +62,11 @@ test "the card that's up is printed too, and Ctrl-Z does nothing to it" {
   expect run_typing(["ctttttth\x1a", key]) == (exit_code, "Lesson 1: Good, turns 6, hints 1\n")
 }
 
+test "the cards are printed after SIGTERM, SIGINT, SIGHUP or SIGQUIT" {
+  Signals.after(2s, each(:term, :int, :hup, :quit))
+  expect run_typing(["h"]).1 == "Lesson 1: Fail, turns 0, hints 0\n"
+}
+
 test "a run with no h prints nothing" { expect run_typing(["ctttttq"]) == (0, "") }
 
 test "lessons are printed before jobs, and a job that wasn't handed in isn't printed" {
