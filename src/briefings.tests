@@ -30,6 +30,22 @@ test "a briefing is marked as the starting wheel's while the wheel differs from 
   expect restored.contains("Error 678 ") and message_on(restored) == briefing
 }
 
+test "a briefing comes back when a new fault is mended, and is marked until a restart" {
+  var stand = Stand.new()
+  briefing = Lesson.loose_spoke.briefing()
+  overtight = stand.press("tttt")
+  expect overtight.contains("tension 127%") and overtight.contains("Error 854 ")
+  expect message_on(overtight) == new_fault
+
+  mended = stand.press("l")
+  expect mended.contains("tension 120%") and mended.contains("Error 778 ")
+  expect message_on(mended) == "{at_the_start} {briefing}"
+  expect message_on(stand.press("21")) == "{at_the_start} {briefing}"
+
+  restarted = stand.press("R")
+  expect restarted.contains("Error 678 ") and message_on(restarted) == briefing
+}
+
 test "the first lesson doesn't say to tighten its spoke once that's overtight" {
   screen = Stand.new().press("c" + "t".repeat(13))
   expect screen.contains("tension 133%") and screen.contains("Error 264 ")

@@ -32,6 +32,12 @@ test "a job's title and briefing give its number and its hub, and nothing of wha
   expect Stand.with_job(job, (40, 23)).press("").starts_with("Job {job}")
 }
 
+test "under 80 columns, a job's title takes the place of the lessons' tabs" {
+  expect Stand.with_job(12).press("").starts_with(" 1  2  3  4  5  6  7  Job 12, rear wheel ")
+  top_row = Stand.with_job(12, (79, 24)).press("").lines()[0]
+  expect in_one_line(top_row) == "Job 12, rear wheel Error 1,908 Simplified model"
+}
+
 test "each job keeps its own wheel and counts, until it's restarted" {
   var stand = Stand.with_job(12)
   fresh = stand.press("")
@@ -72,6 +78,37 @@ test "a job that passes mentions h, and n unless it's the last" {
   words = in_one_line(stand.press(""))
   expect words.contains("ready to ride") and words.contains("Press h to hand this in.")
   expect words.contains("Press n for the next job.") == (job == 1)
+}
+
+test "a job that's trued by hand can be perfect, and its card is then short of nothing" {
+  var stand = Stand.with_job(1)
+  for (number, keys) in [
+    (1, "lllll"),
+    (17, "llll"),
+    (18, "ll"),
+    (20, "ll"),
+    (22, "ll"),
+    (27, "l"),
+    (19, "tt"),
+    (21, "tt"),
+    (23, "tt"),
+    (6, "t"),
+    (31, "t"),
+  ] {
+    stand.press_at(number, keys)
+  }
+
+  screen = stand.press("")
+  expect screen.contains("Error 0 ")
+  expect screen.contains(
+    "\nThis wheel is ready to ride. It's perfect.\n"
+      + "Press h to hand this in. Press n for the next job.\n"
+  )
+
+  expect dialog_words(stand.press("h"))
+    == "Grade: Excellent 24 turns and 0 hints. The coach takes 12 turns to pass the starting "
+      + "wheel. Press Esc or h to go back."
+  expect wording.results(stand.app) == ["Job 1: Excellent, turns 24, hints 0"]
 }
 
 test "results are in order of number, with lessons first" {

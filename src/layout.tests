@@ -82,6 +82,19 @@ test "the smallest screens without traces have room for a briefing that's marked
   for (columns, rows) in [(80, 7), (40, 13)] { expect_usable(edit stand, columns, rows) }
 }
 
+test "at 80 by 7, the gauge's line gives way to a marked briefing, and then comes back" {
+  var stand = Stand.new((80, 7))
+  expect stand.press(" ").contains("Gauge at L1 ")
+
+  marked = in_one_line(stand.press("t"))
+  expect marked.contains("At the start (press c for advice now): {Lesson.loose_spoke.briefing()}")
+  expect not marked.contains("Gauge at")
+
+  lines = stand.press("ttt").lines()
+  expect lines[2].starts_with("Gauge at L1 ") and lines[2].contains("tension 127%")
+  expect lines[3].starts_with(" FAIL ") and lines[4].starts_with("This wheel has a fault that ")
+}
+
 test "the smallest screens have room for five reasons, with a warning and then with its cost" {
   set_time_limit(120s)
   nipples: [Nipple; 32] = [

@@ -46,6 +46,20 @@ test "a refusal is the whole message when no advice is on show" {
   expect stand.press("ttttttttt").contains("\nL1 won't go any tighter. Its nipple would strip.\n\n")
 }
 
+test "a refusal takes the place of the coach's praise, and c takes it away" {
+  var stand = Stand.new()
+  followed = stand.press("t".repeat(8) + right.repeat(9) + "llf")
+  expect followed.contains("\nCoach: good. The error fell from 1,755 to 1,552.")
+
+  refused = stand.press("\x1b[D".repeat(9) + "t")
+  expect refused.contains("\nL1 won't go any tighter. Its nipple would strip.\n\n")
+  expect not refused.contains("Coach")
+
+  advised = stand.press("c")
+  expect advised.contains("\nCoach: tighten R10 ") and not advised.contains("won't")
+  expect dialog_words(stand.press("h")).contains(" 11 turns and 2 hints.")
+}
+
 type Roughly = Int where -4 <= it <= 4
 
 test "a refusal at any spoke changes only the advice's last line, wherever the advice is whole" (

@@ -50,6 +50,11 @@ pub fn Stand.press(edit self, keys: Str) -> Text {
   @frame().text()
 }
 
+// Brings the spoke with this number to the gauge, and types these keys.
+pub fn Stand.press_at(edit self, number: Int, keys: Str) {
+  _ = @press("\x1b[C".repeat((number - 1 - @app.rotation.spoke).floor_mod(32)) + keys)
+}
+
 pub fn Stand.wait(edit self, ticks: Int) -> Text {
   for _ in 0..ticks {
     @session.advance(view.tick)

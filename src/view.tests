@@ -259,6 +259,14 @@ test "help explains the model, and keeps keys from the wheel until it's closed" 
   expect stand.press(each("?", "\x1b")) == before
 }
 
+test "the wheel keeps spinning behind help" {
+  var stand = Stand.new()
+  _ = stand.press("?")
+  _ = stand.wait(38)  // This is about three seconds.
+  screen = stand.press("?")
+  expect screen.contains("Gauge at R6 ") and screen.contains("Error 678 ")
+}
+
 // The words on a screen that help fills, without its border and line breaks.
 fn help_words(screen: Str) -> Text {
   screen.replace("│", " ").replace("┃", " ").words().list().join(" ")

@@ -7,11 +7,6 @@ import ./wheel { Nipple, Wheel, all_spokes }
 
 const right = "\x1b[C"
 
-// Brings the spoke with this number to the gauge, and types these keys.
-fn Stand.press_at(edit self, number: Int, keys: Str) {
-  _ = @press(right.repeat((number - 1 - @app.rotation.spoke).floor_mod(32)) + keys)
-}
-
 test "advice that makes a neighbor slack says so first, and isn't called good afterward" {
   var stand = Stand.new()
   stand.press_at(12, "llll")
