@@ -11,8 +11,23 @@ import ./rotation { Rotation }
 import ./score
 import ./wheel { Direction, Turn, Wheel }
 
-// What the stand has to say about the last thing that was done.
-pub type Message = briefing | advice(Advice) | no_advice_needed | advice_followed(before: Wheel)
+// The coach's advice while it's on show.
+pub data Hint {
+  advice: Advice,
+  // What its turn will take out of tolerance, which the apprentice is warned of.
+  cost: Cost,
+  // A turn that was just refused. That doesn't take advice away, so it's reported along with it.
+  refused: Turn? = none,
+}
+
+// What the stand has to say about the last thing that was done. A turn is refused at the end of its
+// thread.
+pub type Message =
+  | briefing
+  | refusal(Turn)
+  | advice(Hint)
+  | no_advice_needed
+  | advice_followed(before: Wheel, cost: Cost)
 
 // How far the apprentice has got with one wheel.
 pub data Work { start: Wheel, wheel: Wheel, turns: Int = 0, hints: Int = 0 }
@@ -39,32 +54,43 @@ pub type App {
   pub readonly cards: Map<Exercise, Card> = Map(),
   pub readonly rotation: Rotation = Rotation.new(),
   pub readonly message: Message = :briefing,
-  // A turn that was just refused at the end of its thread. It leaves any advice on show.
-  pub readonly refused: Turn? = none,
   pub readonly dialog: Dialog? = none,
 }
   // **Advice is never stale.** What's on show is a turn that improves the wheel in the stand.
-  claim if @message is :advice(advice) { advice.helps(@wheel()) }
+  claim if @message is :advice(hint) { hint.advice.helps(@wheel()) }
 
   // It's what the coach would say if asked again.
-  claim if @message is :advice(advice) { coach.advise(@wheel()) == some(advice) }
+  claim if @message is :advice(hint) {
+    coach.advise(@wheel()) == some(hint.advice)
+      and hint.cost == cost_of(@wheel(), hint.advice.outcome)
+  }
 
   // It's also safe for that wheel, and does it no needless harm.
-  claim if @message is :advice(advice) {
-    advice.is_safe(@wheel()) and advice.does_least_harm(@wheel())
+  claim if @message is :advice(hint) {
+    hint.advice.is_safe(@wheel()) and hint.advice.does_least_harm(@wheel())
   }
+
+  // **The warning** is of just what the advised turn would take out of tolerance, and the report
+  // afterward is of just what it did.
+  claim if @message is :advice(hint) {
+    @wheel().turned(hint.advice.turn) is some(after) and hint.cost.is_exact(@wheel(), after)
+  }
+  claim if @message is :advice_followed(before, cost) { cost.is_exact(before, @wheel()) }
 
   // The coach only calls a wheel finished while it passes, and only says that the error fell if it
   // did.
   claim if @message is :no_advice_needed { passes(@wheel()) }
-  claim if @message is :advice_followed(before) {
+  claim if @message is :advice_followed(before, _) {
     score.described_error(@wheel()) < score.described_error(before)
   }
 
   // **Advice stays, as one hint,** until a spoke really turns, or a wheel is opened or restarted.
   claim every method except [open, open_typed_job, restart] {
-    if old @message is :advice(_) and @wheel() == (old self).wheel() {
-      @message == old @message and @work.hints == old @work.hints
+    if old @message is :advice(before) and @wheel() == (old self).wheel() {
+      @message is :advice(after)
+        and after.advice == before.advice
+        and after.cost == before.cost
+        and @work.hints == old @work.hints
     }
   }
 
@@ -131,26 +157,12 @@ pub fn App.wheel_for(self, lesson: Lesson) -> Wheel {
 // The wheel that's in the stand.
 pub fn App.wheel(self) -> Wheel { @work.wheel }
 
-// What the advice on show will cost, or what the advice that was just followed did cost.
-pub fn App.cost(self) -> Cost {
-  // **The warning** is of just what the advised turn would take out of tolerance.
-  claim if @message is :advice(advice) {
-    @wheel().turned(advice.turn) is some(after) and result.is_exact(@wheel(), after)
-  }
-
-  match @message {
-    :advice(advice) => cost_of(@wheel(), advice.outcome)
-    :advice_followed(before) => cost_of(before, @wheel())
-    else => Cost {}
-  }
-}
-
 pub fn App.open(edit self, exercise: Exercise) {
   claim @exercise == exercise
 
   @set_aside[@exercise] = @work
   @work = @set_aside.swap_remove(exercise) else Work.new(exercise)
-  (@exercise, @rotation, @message, @refused) = (exercise, Rotation.new(), :briefing, none)
+  (@exercise, @rotation, @message) = (exercise, Rotation.new(), :briefing)
 }
 
 pub fn App.restart(edit self) {
@@ -227,42 +239,51 @@ pub fn App.turn(edit self, direction: Direction) {
 
   // **Every turn counts,** unless it's refused.
   claim @work.turns == old @work.turns + if @wheel() == (old self).wheel() { 0 } else { 1 }
+
+  // **A refusal is reported,** and leaves any advice and its warning as they were.
   claim if @wheel() == (old self).wheel() {
-    @refused == some(Turn { spoke: @rotation.spoke, direction })
-  } else {
-    @refused is none
+    turn = Turn { spoke: @rotation.spoke, direction }
+    if old @message is :advice(hint) {
+      @message == :advice(Hint { ..hint, refused: turn })
+    } else {
+      @message == :refusal(turn)
+    }
   }
 
   // **A warning comes true.** The advised turn is reported with the cost that was warned of, and
-  // any other turn with none. A refusal leaves the warning as it was.
-  claim if old @message is :advice(advice)
-      and advice.turn == (Turn { spoke: @rotation.spoke, direction }) {
-    @message == :advice_followed((old self).wheel()) and @cost() == (old self).cost()
-  } else if old @message is :advice(_) and @wheel() == (old self).wheel() {
-    @cost() == (old self).cost()
+  // any other turn with none.
+  claim if old @message is :advice(hint)
+      and hint.advice.turn == (Turn { spoke: @rotation.spoke, direction }) {
+    @message == :advice_followed((old self).wheel(), hint.cost)
   } else {
-    @message is :briefing and @cost().is_nothing()
+    @wheel() == (old self).wheel() or @message is :briefing
   }
 
   turn = Turn { spoke: @rotation.spoke, direction }
   @rotation.stop_at(turn.spoke)
   after = @wheel().turned(turn) else {
-    @refused = turn
-    if @message is not :advice(_) { @message = :briefing }
+    @message = match @message {
+      :advice(hint) => :advice(Hint { ..hint, refused: turn })
+      else => :refusal(turn)
+    }
+
     return
   }
 
-  was_advised = @message is :advice(advice) and advice.turn == turn
-  @message = if was_advised { :advice_followed(@wheel()) } else { :briefing }
-  (@work.wheel, @work.turns, @refused) = (after, @work.turns + 1, none)
+  @message = match @message {
+    :advice(hint) if hint.advice.turn == turn => :advice_followed(@wheel(), hint.cost)
+    else => :briefing
+  }
+
+  (@work.wheel, @work.turns) = (after, @work.turns + 1)
 }
 
 // The coach brings the spoke to the gauge, but leaves the turn to the apprentice.
 pub fn App.ask_coach(edit self) {
   claim @wheel() == (old self).wheel()
   claim if passes(@wheel()) { @message is :no_advice_needed } else { @message is :advice(_) }
-  claim if @message is :advice(advice) {
-    @rotation.spoke == advice.turn.spoke and not @rotation.is_spinning
+  claim if @message is :advice(hint) {
+    @rotation.spoke == hint.advice.turn.spoke and not @rotation.is_spinning
   }
 
   // **A hint** is advice that wasn't already on show.
@@ -270,11 +291,10 @@ pub fn App.ask_coach(edit self) {
     == old @work.hints
       + if @message is :advice(_) and old @message is not :advice(_) { 1 } else { 0 }
 
-  @refused = none
   if coach.advise(@wheel()) is some(advice) {
     if @message is not :advice(_) { @work.hints += 1 }
     @rotation.stop_at(advice.turn.spoke)
-    @message = :advice(advice)
+    @message = :advice(Hint { advice, cost: cost_of(@wheel(), advice.outcome) })
   } else {
     @message = :no_advice_needed
   }
@@ -285,14 +305,15 @@ pub fn App.ask_coach(edit self) {
 pub fn App.follow_coach(edit self) {
   // **Just the coach's turn** is made, and it counts once. Only a warning holds it back.
   claim if coach.advise((old self).wheel()) is some(advice) {
-    if cost_of((old self).wheel(), advice.outcome).is_nothing() {
+    cost = cost_of((old self).wheel(), advice.outcome)
+    if cost.is_nothing() {
       (old self).wheel().turned(advice.turn) == some(@wheel())
         and @work.turns == old @work.turns + 1
-        and @message == :advice_followed((old self).wheel())
+        and @message == :advice_followed((old self).wheel(), cost)
     } else {
       @wheel() == (old self).wheel()
         and @work.turns == old @work.turns
-        and @message == :advice(advice)
+        and @message == :advice(Hint { advice, cost })
     }
   } else {
     @work == old @work and @rotation == old @rotation and @message is :no_advice_needed
@@ -313,6 +334,6 @@ pub fn App.follow_coach(edit self) {
   claim every fault in faults(@wheel()) { faults((old self).wheel()).has(fault) }
 
   @ask_coach()
-  :advice(advice) = @message else return
-  if @cost().is_nothing() { @turn(advice.turn.direction) }
+  :advice(hint) = @message else return
+  if hint.cost.is_nothing() { @turn(hint.advice.turn.direction) }
 }

@@ -1,6 +1,7 @@
 // What an apprentice can see on screens of every size.
 import ./app { App }
 import ./lessons { Lesson }
+import ./message
 import ./stand { Stand, in_one_line, name_of }
 import ./wheel { Nipple }
 import ./wording
@@ -43,8 +44,9 @@ fn expect_usable(edit stand: Stand, columns: Int, rows: Int) {
   if has_traces or (columns >= 80 and rows >= 7) or (columns >= 40 and rows >= 13) {
     expect words.contains("Error {wording.error_text(stand.app.wheel())} ")
     expect words.contains(wording.reasons(stand.app.wheel()))
-    expect words.contains(in_one_line(wording.message(stand.app))) and words.contains("q quit")
-    if wording.warning(stand.app) is some(warning) { expect words.contains(warning) }
+    said = message.words(stand.app)
+    expect words.contains(in_one_line(said.text)) and words.contains("q quit")
+    if said.warning is some(warning) { expect words.contains(warning) }
   }
 }
 

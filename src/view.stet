@@ -8,6 +8,7 @@ import ./inspection { passes }
 import ./job_prompt
 import ./layout { Layout }
 import ./lessons { Lesson }
+import ./message
 import ./plot { bad_color, gauge_style, good_color, spoke_name }
 import ./traces
 import ./wording
@@ -64,21 +65,21 @@ fn with_traces(app: App, layout: Layout) {
   traces.show(app, layout)
   ui.column(height: :fixed(layout.gauge_rows), () => gauge_line(app, is_brief: layout is :medium))
   ui.column(height: :fixed(layout.verdict_rows), () => verdict(app))
-  ui.column(height: :fixed(layout.message_rows), () => message(app))
+  ui.column(height: :fixed(layout.message_rows), () => message.words(app).show())
 }
 
 // The headings get whatever room is left. So does the gauge's line, when the message is long.
 fn words_only(app: App) {
   ui.label("Too small for the traces. Try 80 by 24.", style: Style { reverse: true })
-  is_long = wording.is_long(app)
+  words = message.words(app)
   ui.with_size((_, _) => {
     ui.with_size((_, _) => traces.show_headings(app.wheel()))
-    if is_long { gauge_line(app) }
+    if words.is_long { gauge_line(app) }
   })
 
-  if not is_long { gauge_line(app) }
+  if not words.is_long { gauge_line(app) }
   verdict(app)
-  message(app)
+  words.show()
 }
 
 fn handle_keys(edit app: App) {
@@ -162,17 +163,6 @@ fn verdict(app: App) {
     Run { text: " {word} ", style: Style { color, bold: true, reverse: true } },
     Run { text: " {wording.reasons(app.wheel())}", style: Style { color, bold: true } },
   ])
-}
-
-// A warning comes first, so that a screen that cuts the message short can't show advice without it.
-fn message(app: App) {
-  var runs = List<Run>()
-  if wording.warning(app) is some(warning) {
-    runs.push(Run { text: "{warning}\n", style: Style { color: bad_color, bold: true } })
-  }
-
-  runs.push(Run { text: wording.message(app) })
-  ui.styled_text(runs)
 }
 
 fn key_line() {

@@ -1,3 +1,4 @@
+import ./app { Hint }
 import ./stand { Stand, name_of }
 import ./wheel { Nipple, Spoke }
 import ./score
@@ -171,7 +172,7 @@ test "on any wheel, the advice says which turn its key will make, and what that 
 ) {
   var stand = Stand.holding(lesson, nipples)
   (before, screen) = (stand.app.wheel(), stand.press("c"))
-  :advice(advice) = copy stand.app.message else {
+  :advice(Hint { advice, .. }) = copy stand.app.message else {
     expect screen.contains(" PASS ") and screen.contains("nothing that you have to turn")
     return
   }
