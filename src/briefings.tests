@@ -1,8 +1,8 @@
 // What a lesson's briefing says once its wheel has been turned.
 import ./lessons { Lesson }
 import ./stand { Stand, heading_rows, in_one_line, least_sizes }
+import ./verdict
 import ./wheel { Nipple, Spoke, Wheel, all_spokes }
-import ./wording
 
 const right = "\x1b[C"
 const at_the_start = "At the start (press c for advice now):"
@@ -150,7 +150,7 @@ test "a failing lesson has the whole of the right message for its wheel, on any 
 
   for size in least_sizes {
     stand.session.resize(size)
-    expect in_one_line(stand.press("")).contains("{wording.reasons(wheel)} {expected} space spin")
+    expect in_one_line(stand.press("")).contains("{verdict.reasons(wheel)} {expected} space spin")
   }
 }
 

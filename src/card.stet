@@ -4,9 +4,11 @@ import extra/tui { Run, Style }
 import ./app { Card }
 import ./grades { Grade, misses, next_up }
 import ./plot { bad_color, good_color }
+import ./readings
 import ./score { Measure, deviation }
+import ./units { millimeters, percent }
+import ./verdict
 import ./wheel { Wheel, all_spokes, perfect_tension }
-import ./wording { millimeters, percent }
 
 // Returns true when the apprentice closes it.
 pub fn show(title: Str, card: Card) -> Bool {
@@ -28,7 +30,7 @@ pub fn show(title: Str, card: Card) -> Bool {
 fn summary(card: Card) {
   style = Style { color: if card.grade is none { bad_color } else { good_color }, bold: true }
   ui.text("Grade: {card.grade_title()}", style: style)
-  if card.grade is none { ui.text(wording.reasons(card.work.wheel), style: style) }
+  if card.grade is none { ui.text(verdict.reasons(card.work.wheel), style: style) }
   ui.text(
     "{card.work.turns.with_noun("turn")} and {card.work.hints.with_noun("hint")}. "
       + "The coach takes {card.coach_turns.with_noun("turn")} to pass the starting wheel."
@@ -53,7 +55,7 @@ fn miss_text(wheel: Wheel, measure: Measure, limit: Int) -> Text {
     return "{millimeters(worst)} against {millimeters(limit)}"
   }
 
-  (low, high) = wording.tension_range(wheel)
+  (low, high) = readings.tension_range(wheel)
   (least, most) = (percent(perfect_tension - limit), percent(perfect_tension + limit))
   var ends = List<Text>()
   if low < least { ends.push("down to {low}% against {least}%") }

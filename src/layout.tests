@@ -2,9 +2,11 @@
 import ./app { App }
 import ./lessons { Lesson }
 import ./message
+import ./readings
 import ./stand { Stand, in_one_line, name_of }
+import ./units
+import ./verdict
 import ./wheel { Nipple }
-import ./wording
 
 // A trace's top rows may have nothing but the gauge's line.
 fn has_trace_under(screen: Str, heading: Str) -> Bool {
@@ -17,15 +19,15 @@ fn has_trace_under(screen: Str, heading: Str) -> Bool {
 fn expect_readings(words: Str, app: App) {
   (wheel, spoke) = (app.wheel(), app.rotation.spoke)
   unmarked = words.replace("✓ ", "").replace("✗ ", "")
-  expect unmarked.contains("Wobble ↑left {wording.worst(at => wheel.wobble(at))} ")
-  expect unmarked.contains("Hop ↑high {wording.worst(at => wheel.hop(at))} ")
-  expect unmarked.contains("Center {wording.sideways(wheel.offset())} ")
-  expect unmarked.contains("Tension {wording.tension_spread(wheel)} ")
+  expect unmarked.contains("Wobble ↑left {readings.worst(at => wheel.wobble(at))} ")
+  expect unmarked.contains("Hop ↑high {readings.worst(at => wheel.hop(at))} ")
+  expect unmarked.contains("Center {units.sideways(wheel.offset())} ")
+  expect unmarked.contains("Tension {readings.tension_spread(wheel)} ")
 
   unlabeled = words.replace("wobble ", "").replace("hop ", "").replace("tension ", "")
   expect unlabeled.contains(
-    "Gauge at {name_of(spoke)} {wording.sideways(wheel.wobble(spoke))} · "
-      + "{wording.radial(wheel.hop(spoke))} · {wording.percent(wheel.tension(spoke))}%"
+    "Gauge at {name_of(spoke)} {units.sideways(wheel.wobble(spoke))} · "
+      + "{units.radial(wheel.hop(spoke))} · {units.percent(wheel.tension(spoke))}%"
   )
 }
 
@@ -42,8 +44,8 @@ fn expect_usable(edit stand: Stand, columns: Int, rows: Int) {
   expect words.contains("Too small") != has_traces
   if has_traces { expect_readings(words, stand.app) }
   if has_traces or (columns >= 80 and rows >= 7) or (columns >= 40 and rows >= 13) {
-    expect words.contains("Error {wording.error_text(stand.app.wheel())} ")
-    expect words.contains(wording.reasons(stand.app.wheel()))
+    expect words.contains("Error {readings.error_text(stand.app.wheel())} ")
+    expect words.contains(verdict.reasons(stand.app.wheel()))
     said = message.words(stand.app)
     expect words.contains(in_one_line(said.text)) and words.contains("q quit")
     if said.warning is some(warning) { expect words.contains(warning) }
@@ -68,7 +70,7 @@ test "the smallest screens have room for five reasons, with any briefing or with
   set_time_limit(120s)
   nipples = List.filled_by(32, spoke => Nipple(if spoke % 2 == 1 and spoke < 22 { 8 } else { -10 }))
   var stand = Stand.holding(each(Lesson.all), nipples)
-  expect wording.reasons(stand.app.wheel())
+  expect verdict.reasons(stand.app.wheel())
     == "21 spokes dangerously slack, 11 spokes overtight, wobble, hop, off center"
   _ = stand.press(each("", "c]"))
   for (columns, rows) in [(80, 15), (56, 20), (40, 23), (80, 7), (40, 13)] {

@@ -8,8 +8,8 @@ import screen_io { ScreenIo }
 import terminal
 import extra/term_ui as ui
 import ./app { App }
+import ./results
 import ./view
-import ./wording
 
 // Teaches you to true a bicycle wheel, on a simplified model of one.
 data Options is cli.Cli {}
@@ -41,7 +41,7 @@ fn main() -> u8 {
     return io.report(1, "truing-stand: can't use the terminal: {e}")
   }
 
-  for line in wording.results(app) { Console.print(line) }
+  for line in results.lines(app) { Console.print(line) }
 
   match ending {
     :quit => 0

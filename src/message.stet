@@ -8,9 +8,10 @@ import ./harm { Cost }
 import ./inspection { passes }
 import ./lessons { Lesson }
 import ./plot { bad_color, spoke_name }
+import ./readings { error_text }
 import ./score
+import ./verdict { reason }
 import ./wheel { Spoke, Turn, Wheel }
-import ./wording { error_text, reason }
 
 pub data Words {
   // The line that goes above advice that has a cost.

@@ -1,7 +1,6 @@
 // Compares the cards and the printed lines with an instructor's own tally, after any keys.
 import ./stand { Stand, dialog_words }
 import ./wheel { Wheel, all_spokes }
-import ./wording
 
 // In the order that they're printed.
 table Choice    | label: Str | keys: Str {
@@ -98,6 +97,6 @@ test "each card and printed line has the grade, turns and hints of when it was h
       :hand_in => tally.hand_in(edit stand, chosen.label)
     }
 
-    expect wording.results(stand.app) == tallies.filter_map(each_tally => each_tally.line)
+    expect lines(stand.app) == tallies.filter_map(each_tally => each_tally.line)
   }
 }

@@ -7,8 +7,9 @@ import ./inspection {
 }
 import ./layout { Layout }
 import ./plot { Trace, bad_color, good_color }
+import ./readings
+import ./units { millimeters, percent }
 import ./wheel { Wheel, all_spokes, perfect_tension }
-import ./wording { millimeters, percent }
 
 // This is where the rim really is, so an off-center rim and its band are drawn off center.
 fn wobble_trace(wheel: Wheel) -> Trace {
@@ -55,7 +56,7 @@ pub fn show_headings(wheel: Wheel) {
 }
 
 fn wobble_heading(wheel: Wheel, has_limit: Bool = true) {
-  status = check(wheel, [:wobble], wording.worst(at => wheel.wobble(at)))
+  status = check(wheel, [:wobble], readings.worst(at => wheel.wobble(at)))
   heading(
     "Wobble ↑left ",
     status,
@@ -64,19 +65,19 @@ fn wobble_heading(wheel: Wheel, has_limit: Bool = true) {
 }
 
 fn centering_heading(wheel: Wheel, has_limit: Bool = true) {
-  status = check(wheel, [:off_center], wording.sideways(wheel.offset()))
+  status = check(wheel, [:off_center], units.sideways(wheel.offset()))
   heading("Center", status, if has_limit { "max {millimeters(offset_tolerance)}" } else { "" })
 }
 
 fn hop_heading(wheel: Wheel) {
-  status = check(wheel, [:hop], wording.worst(at => wheel.hop(at)))
+  status = check(wheel, [:hop], readings.worst(at => wheel.hop(at)))
   heading("Hop ↑high    ", status, "max {millimeters(hop_tolerance)}")
 }
 
 fn tension_heading(wheel: Wheel) {
-  status = check(wheel, [:slack, :overtight], wording.tension_spread(wheel))
+  status = check(wheel, [:slack, :overtight], readings.tension_spread(wheel))
   (low, high) = (perfect_tension - tension_tolerance, perfect_tension + tension_tolerance)
-  limit = "allowed {percent(low)}% to {percent(high)}% of {wording.target_tension(wheel.hub)}"
+  limit = "allowed {percent(low)}% to {percent(high)}% of {readings.target_tension(wheel.hub)}"
   heading("Tension      ", status, limit)
 }
 

@@ -1,6 +1,6 @@
 // What the screen shows, and what each key does.
 import extra/term_ui as ui
-import extra/tui { Color, Run, Style }
+import extra/tui { Run, Style }
 import ./app { App }
 import ./card
 import ./help
@@ -9,9 +9,10 @@ import ./job_prompt
 import ./layout { Layout }
 import ./lessons { Lesson }
 import ./message
-import ./plot { bad_color, gauge_style, good_color, spoke_name }
+import ./plot { gauge_style, good_color, spoke_name }
+import ./readings
 import ./traces
-import ./wording
+import ./verdict
 
 // The wheel spins once in about twenty seconds.
 pub const tick = 80ms
@@ -64,7 +65,7 @@ fn dialog(edit app: App) {
 fn with_traces(app: App, layout: Layout) {
   traces.show(app, layout)
   ui.column(height: :fixed(layout.gauge_rows), () => gauge_line(app, is_brief: layout is :medium))
-  ui.column(height: :fixed(layout.verdict_rows), () => verdict(app))
+  ui.column(height: :fixed(layout.verdict_rows), () => verdict.show(app.wheel()))
   ui.column(height: :fixed(layout.message_rows), () => message.words(app).show())
 }
 
@@ -78,7 +79,7 @@ fn words_only(app: App) {
   })
 
   if not words.is_long { gauge_line(app) }
-  verdict(app)
+  verdict.show(app.wheel())
   words.show()
 }
 
@@ -137,7 +138,7 @@ fn title_bar(app: App, columns: Size) {
       ui.label(app.exercise.title(), style: Style { bold: true }, width: :fill)
     })
 
-    ui.label("Error {wording.error_text(app.wheel())}")
+    ui.label("Error {readings.error_text(app.wheel())}")
     ui.label("", width: :fixed(notice.size))
   })
 }
@@ -146,23 +147,10 @@ fn gauge_line(app: App, is_brief: Bool = false) {
   spoke = app.rotation.spoke
   runs: List<Run> = [
     Run { text: "Gauge at {spoke_name(spoke).pad_end(3)}  ", style: gauge_style },
-    Run { text: wording.gauge_reading(app.wheel(), spoke, is_brief) },
+    Run { text: readings.gauge_reading(app.wheel(), spoke, is_brief) },
   ]
 
   ui.styled_text(runs)
-}
-
-fn verdict(app: App) {
-  (word, color): (Str, Color) = if passes(app.wheel()) {
-    ("PASS", good_color)
-  } else {
-    ("FAIL", bad_color)
-  }
-
-  ui.styled_text([
-    Run { text: " {word} ", style: Style { color, bold: true, reverse: true } },
-    Run { text: " {wording.reasons(app.wheel())}", style: Style { color, bold: true } },
-  ])
 }
 
 fn key_line() {

@@ -1,3 +1,4 @@
+import extra/tui { Color }
 import ./app { Hint }
 import ./stand { Stand, name_of }
 import ./wheel { Nipple, Spoke }
@@ -195,7 +196,7 @@ test "the gauge's line of readings is for the spoke that it names" (
 ) {
   var stand = Stand.holding(:off_center, nipples, (100, 24))
   screen = stand.press(right.repeat(spoke))
-  reading = wording.gauge_reading(stand.app.wheel(), spoke)
+  reading = readings.gauge_reading(stand.app.wheel(), spoke)
   expect screen.contains("Gauge at {name_of(spoke).pad_end(3)}  {reading}\n")
 }
 
@@ -249,7 +250,7 @@ test "the verdict is red for a failure, and green for a pass" {
 test "a narrow screen has every reason, even when there are five" {
   var stand = Stand.holding(:slack, [8, 0, 8, -10, 0, -10, -10, -10], (each(40, 56, 80), 24))
   expect inspection.faults(stand.app.wheel()).size == 5
-  expect stand.press("").words().list().join(" ").contains(wording.reasons(stand.app.wheel()))
+  expect stand.press("").words().list().join(" ").contains(verdict.reasons(stand.app.wheel()))
 }
 
 test "help explains the model, and keeps keys from the wheel until it's closed" {
