@@ -2,8 +2,8 @@
 import extra/term_ui as ui
 import extra/tui { Run, Style }
 import ./app { Card }
+import ./colors { bad_color, good_color }
 import ./grades { Grade, misses, next_up }
-import ./plot { bad_color, good_color }
 import ./readings
 import ./score { Measure, deviation }
 import ./units { millimeters, percent }

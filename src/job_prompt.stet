@@ -2,9 +2,9 @@
 import extra/term_ui as ui
 import extra/tui { Run, Style }
 import ./app { App }
+import ./colors { bad_color }
 import ./job_entry { JobEntry }
 import ./jobs { last_job }
-import ./plot { bad_color }
 
 pub fn show(edit app: App, entry: JobEntry) {
   ui.dialog("job", "Take on a job", width: :at_most(50), () => {

@@ -4,14 +4,14 @@ import extra/tui { Run, Style }
 import ./app { App, Hint }
 import ./briefings
 import ./coach { Advice }
+import ./colors { bad_color }
 import ./harm { Cost }
 import ./inspection { passes }
 import ./lessons { Lesson }
-import ./plot { bad_color, spoke_name }
 import ./readings { error_text }
 import ./score
 import ./verdict { reason }
-import ./wheel { Spoke, Turn, Wheel }
+import ./wheel { Spoke, Turn, Wheel, spoke_name }
 
 pub data Words {
   // The line that goes above advice that has a cost.

@@ -2,16 +2,8 @@
 //
 // Traces are drawn in braille characters, each of which is two dots wide and four tall.
 import extra/tui { Color, Frame, Style }
-import ./wheel { Side, Spoke, all_spokes, side_of, spoke_count }
-
-pub const good_color: Color = :green
-pub const bad_color: Color = :red
-pub const gauge_style = Style { color: :yellow, bold: true }
-
-pub table side_color(side: Side) -> Color {
-  :left  => :cyan
-  :right => :magenta
-}
+import ./colors { bad_color, gauge_style, good_color, side_color }
+import ./wheel { Spoke, all_spokes, side_of, spoke_count, spoke_name }
 
 // The rim is a line, and tensions are bars.
 pub type Shape = line | bars
@@ -180,12 +172,6 @@ pub fn draw_trace(edit frame: Frame, shown: Trace, range: Range, position: F64) 
   }
 
   readings.paint(edit frame)
-}
-
-// A spoke's side and number, such as L1 or R32.
-pub fn spoke_name(spoke: Spoke) -> Text {
-  side = if side_of(spoke) is :left { "L" } else { "R" }
-  "{side}{spoke + 1}"
 }
 
 // Names the left spokes on the frame's first row, and the right ones on its second.

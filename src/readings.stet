@@ -1,8 +1,7 @@
 // A wheel's measurements in words, for the gauge's line, the headings and the card.
-import ./plot { spoke_name }
 import ./score
 import ./units { millimeters, percent, radial, sideways }
-import ./wheel { Hub, Microns, Spoke, Wheel, all_spokes, side_of, target_kgf }
+import ./wheel { Hub, Microns, Spoke, Wheel, all_spokes, side_of, spoke_name, target_kgf }
 
 pub fn gauge_reading(wheel: Wheel, spoke: Spoke, is_brief: Bool = false) -> Text {
   (wobble, hop) = (sideways(wheel.wobble(spoke)), radial(wheel.hop(spoke)))

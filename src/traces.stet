@@ -2,11 +2,12 @@
 import extra/term_ui as ui
 import extra/tui { Run, Style }
 import ./app { App }
+import ./colors { bad_color, good_color }
 import ./inspection {
   Fault, has_fault, hop_tolerance, offset_tolerance, tension_tolerance, wobble_tolerance,
 }
 import ./layout { Layout }
-import ./plot { Trace, bad_color, good_color }
+import ./plot { Trace }
 import ./readings
 import ./units { millimeters, percent }
 import ./wheel { Wheel, all_spokes, perfect_tension }

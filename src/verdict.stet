@@ -1,8 +1,8 @@
 // The line that says whether a wheel passes, and why.
 import extra/term_ui as ui
 import extra/tui { Color, Run, Style }
+import ./colors { bad_color, good_color }
 import ./inspection { Fault, faults, is_overtight, is_slack, passes }
-import ./plot { bad_color, good_color }
 import ./wheel { Spoke, Wheel, all_spokes }
 
 pub fn show(wheel: Wheel) {

@@ -3,16 +3,17 @@ import extra/term_ui as ui
 import extra/tui { Run, Style }
 import ./app { App }
 import ./card
+import ./colors { gauge_style, good_color }
 import ./help
 import ./inspection { passes }
 import ./job_prompt
 import ./layout { Layout }
 import ./lessons { Lesson }
 import ./message
-import ./plot { gauge_style, good_color, spoke_name }
 import ./readings
 import ./traces
 import ./verdict
+import ./wheel { spoke_name }
 
 // The wheel spins once in about twenty seconds.
 pub const tick = 80ms

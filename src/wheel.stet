@@ -31,6 +31,12 @@ pub fn side_of(spoke: Spoke) -> Side {
   if spoke % 2 == 0 { :left } else { :right }
 }
 
+// A spoke's side and number, such as L1 or R32.
+pub fn spoke_name(spoke: Spoke) -> Text {
+  side = if side_of(spoke) is :left { "L" } else { "R" }
+  "{side}{spoke + 1}"
+}
+
 // Returns the spoke that's this many further around the rim.
 pub fn spoke_after(spoke: Spoke, count: i8) -> Spoke { (spoke + Int(count)).floor_mod(spoke_count) }
 
