@@ -111,5 +111,5 @@ One rule is checked on every call, as the program runs: a job's wheel is drawn a
 | lessons.stet, jobs.stet, exercises.stet | The wheels to practice on |
 | coach_proof/ | The proof that the coach is never stuck |
 | app.stet, rotation.stet, job_entry.stet | The state of the stand |
-| view.stet, layout.stet, traces.stet, plot.stet, colors.stet, units.stet, readings.stet, verdict.stet, message.stet, briefings.stet, help.stet, card.stet, job_prompt.stet | The screen and the keys |
+| view.stet, layout.stet, traces.stet, plot.stet, colors.stet, units.stet, readings.stet, verdict.stet, message.stet, briefings.stet, help.stet, card.stet, job_prompt.stet, dialog_keys.stet | The screen and the keys |
 | main.stet, results.stet | Taking over the terminal, and printing the results |

@@ -1,8 +1,9 @@
 // The card that a wheel gets when it's handed in.
 import extra/term_ui as ui
 import extra/tui { Run, Style }
-import ./app { Card }
+import ./app { App, Card }
 import ./colors { bad_color, good_color }
+import ./dialog_keys
 import ./grades { Grade, misses, next_up }
 import ./readings
 import ./score { Measure, deviation }
@@ -10,21 +11,15 @@ import ./units { millimeters, percent }
 import ./verdict
 import ./wheel { Wheel, all_spokes, perfect_tension }
 
-// Returns true when the apprentice closes it.
-pub fn show(title: Str, card: Card) -> Bool {
-  var is_closed = false
-  ui.dialog("card", title, width: :at_most(78), gap: 1, () => {
+pub fn show(edit app: App, card: Card) {
+  ui.dialog("card", app.exercise.title(), width: :at_most(78), gap: 1, () => {
     ui.column(() => summary(card))
     if next_up(card.grade) is some(next) { ui.column(() => shortfall(card.work.wheel, next)) }
     ui.text("Press Esc or h to go back.", style: Style { dim: true })
-    if ui.is_pressed(:escape) or ui.is_pressed(:char('h')) { is_closed = true }
+    if ui.is_pressed(:escape) or ui.is_pressed(:char('h')) { app.close_dialog() }
     if ui.is_pressed(:char('q')) { ui.quit() }
-
-    // No other key works, not even Ctrl-Z.
-    ui.on_event(event => event is not :key(:char('c'), :ctrl))
+    dialog_keys.ignore_the_rest()
   })
-
-  is_closed
 }
 
 fn summary(card: Card) {

@@ -1,6 +1,7 @@
 // The help page, which has every key, and says what the model leaves out.
 import extra/term_ui as ui
 import extra/tui { Run, Style }
+import ./app { App }
 
 const keys = [
   ("space", "spin the wheel, or stop it"),
@@ -26,9 +27,7 @@ const about_the_screen = "The rim is unrolled across the screen. Tightening a sp
   + "keep every trace between its dotted lines. The error adds up all four measurements, and is 0 "
   + "on a perfect wheel."
 
-// Returns true when the apprentice closes it.
-pub fn show() -> Bool {
-  var is_closed = false
+pub fn show(edit app: App) {
   ui.dialog("help", "Wheel truing stand", width: :at_most(78), gap: 1, () => {
     // A small screen shows only the top of the page at first, so these two go there.
     ui.column(() => {
@@ -49,9 +48,7 @@ pub fn show() -> Bool {
     })
 
     ui.text(about_the_screen)
-    if ui.is_pressed(:escape) or ui.is_pressed(:char('?')) { is_closed = true }
+    if ui.is_pressed(:escape) or ui.is_pressed(:char('?')) { app.close_dialog() }
     if ui.is_pressed(:char('q')) { ui.quit() }
   })
-
-  is_closed
 }

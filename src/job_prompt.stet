@@ -3,6 +3,7 @@ import extra/term_ui as ui
 import extra/tui { Run, Style }
 import ./app { App }
 import ./colors { bad_color }
+import ./dialog_keys
 import ./job_entry { JobEntry }
 import ./jobs { last_job }
 
@@ -28,8 +29,6 @@ pub fn show(edit app: App, entry: JobEntry) {
     if ui.is_pressed(:backspace) or ui.is_pressed(:char('h'), mods: :ctrl) { app.erase_digit() }
     if ui.is_pressed(:enter) { app.open_typed_job() }
     if ui.is_pressed(:escape) { app.close_dialog() }
-
-    // No other key works, not even Ctrl-Z.
-    ui.on_event(event => event is not :key(:char('c'), :ctrl))
+    dialog_keys.ignore_the_rest()
   })
 }

@@ -52,11 +52,12 @@ pub fn show(edit app: App) {
   if app.rotation.is_moving() and not is_waiting and ui.every("spin", tick) { app.tick() }
 }
 
+// Each dialog handles its own keys, and closes itself.
 fn dialog(edit app: App) {
   match app.dialog {
     none => {}
-    some(:help) => if help.show() { app.close_dialog() }
-    some(:card(shown)) => if card.show(app.exercise.title(), shown) { app.close_dialog() }
+    some(:help) => help.show(edit app)
+    some(:card(shown)) => card.show(edit app, shown)
     some(:job_prompt(entry)) => job_prompt.show(edit app, entry)
   }
 }
