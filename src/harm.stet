@@ -1,5 +1,7 @@
 // What a quarter turn spoils. Even one that lowers the error can take a reading out of tolerance.
-import ./inspection { Fault, faults, has_fault, is_overtight, is_slack }
+import ./inspection {
+  Fault, faults, has_fault, is_newly_overtight, is_newly_slack, is_overtight, is_slack,
+}
 import ./wheel { Spoke, Turn, Wheel, all_spokes }
 
 pub table Harm      | severity: Int {
@@ -75,10 +77,8 @@ pub fn cost_of(before: Wheel, after: Wheel) -> Cost {
   }
 
   Cost {
-    slack: all_spokes.filter(spoke => is_slack(after, spoke) and not is_slack(before, spoke)),
-    overtight: all_spokes.filter(
-      spoke => is_overtight(after, spoke) and not is_overtight(before, spoke)
-    ),
+    slack: all_spokes.filter(spoke => is_newly_slack(before, after, spoke)),
+    overtight: all_spokes.filter(spoke => is_newly_overtight(before, after, spoke)),
     rim: Fault.all.filter(
       fault => fault is not :slack | :overtight and is_new(fault, before, after)
     ),

@@ -1,5 +1,5 @@
 // The tolerances, and whether a wheel meets them.
-import ./wheel { Microns, Permille, Spoke, Wheel, all_spokes, perfect_tension, spoke_count }
+import ./wheel { Microns, Permille, Side, Spoke, Wheel, all_spokes, perfect_tension, spoke_count }
 
 // Each of these is allowed in either direction.
 pub const wobble_tolerance: Microns = 300
@@ -16,6 +16,20 @@ pub fn is_slack(wheel: Wheel, spoke: Spoke) -> Bool {
 
 pub fn is_overtight(wheel: Wheel, spoke: Spoke) -> Bool {
   wheel.tension(spoke) > perfect_tension + tension_tolerance
+}
+
+pub fn is_newly_slack(before: Wheel, after: Wheel, spoke: Spoke) -> Bool {
+  is_slack(after, spoke) and not is_slack(before, spoke)
+}
+
+pub fn is_newly_overtight(before: Wheel, after: Wheel, spoke: Spoke) -> Bool {
+  is_overtight(after, spoke) and not is_overtight(before, spoke)
+}
+
+// The side of the hub that the rim is too far toward, or none if its centering passes.
+pub fn off_center_side(wheel: Wheel) -> Side? {
+  offset = wheel.offset()
+  if offset > offset_tolerance { :left } else if offset < -offset_tolerance { :right } else { none }
 }
 
 pub fn has_fault(wheel: Wheel, fault: Fault) -> Bool {

@@ -1,5 +1,5 @@
 // The lessons, in the order that they're taught.
-import ./inspection { is_overtight, is_slack, offset_tolerance }
+import ./inspection { is_newly_overtight, is_newly_slack, off_center_side }
 import ./wheel { Nipple, Spoke, Wheel, all_spokes, side_of, spoke_count }
 
 pub table Lesson | title: Str {
@@ -35,10 +35,13 @@ pub fn Lesson.briefing(self) -> Text {
 // Whether a wheel has gone wrong in a way that obeying the briefing could make worse.
 pub fn Lesson.would_mislead(self, wheel: Wheel) -> Bool {
   start = @starting_wheel()
-  all_spokes.any(spoke => is_slack(wheel, spoke) and not is_slack(start, spoke))
-    or all_spokes.any(spoke => is_overtight(wheel, spoke) and not is_overtight(start, spoke))
-    or start.offset() <= offset_tolerance < wheel.offset()
-    or wheel.offset() < -offset_tolerance <= start.offset()
+  all_spokes.any(spoke => is_newly_slack(start, wheel, spoke))
+    or all_spokes.any(spoke => is_newly_overtight(start, wheel, spoke))
+    or is_off_center_on_a_new_side(start, wheel)
+}
+
+fn is_off_center_on_a_new_side(start: Wheel, wheel: Wheel) -> Bool {
+  off_center_side(wheel) is some(side) and off_center_side(start) != some(side)
 }
 
 pub fn Lesson.next(self) -> Lesson? { Lesson.all.get(Int(self) + 1) }
