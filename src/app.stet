@@ -165,12 +165,13 @@ pub fn App.open(edit self, exercise: Exercise) {
   (@exercise, @rotation, @message) = (exercise, Rotation.new(), :briefing)
 }
 
+// Puts the starting wheel back in the stand. The hints are kept, since their help isn't undone.
 pub fn App.restart(edit self) {
   claim @exercise == old @exercise and @wheel() == @exercise.starting_wheel()
   claim @work.turns == 0
 
-  @open(@exercise)
   (@work.wheel, @work.turns) = (@work.start, 0)
+  (@rotation, @message) = (Rotation.new(), :briefing)
 }
 
 pub fn App.hand_in(edit self) {

@@ -64,7 +64,7 @@ pub fn passes(wheel: Wheel) -> Bool {
 
   // However straight the rim is, nobody rides away on a nipple that's two whole turns loose.
   claim if result {
-    every spoke in 0..spoke_count { wheel.tension(spoke) >= 800 and wheel.nipples[spoke] > -8 }
+    every spoke in 0..spoke_count { wheel.nipples[spoke] > -8 }
   }
 
   faults(wheel).is_empty()

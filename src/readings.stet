@@ -5,11 +5,11 @@ import ./wheel { Hub, Microns, Spoke, Wheel, all_spokes, side_of, spoke_name, ta
 
 pub fn gauge_reading(wheel: Wheel, spoke: Spoke, is_brief: Bool = false) -> Text {
   (wobble, hop) = (sideways(wheel.wobble(spoke)), radial(wheel.hop(spoke)))
-  share = percent(wheel.tension(spoke))
-  if is_brief { return "{wobble} · {hop} · {share}%" }
+  percentage = percent(wheel.tension(spoke))
+  if is_brief { return "{wobble} · {hop} · {percentage}%" }
 
-  kgf = (share * target_kgf(wheel.hub, side_of(spoke)) + 50) / 100
-  "wobble {wobble} · hop {hop} · tension {share}% ({kgf} kgf)"
+  kgf = (percentage * target_kgf(wheel.hub, side_of(spoke)) + 50) / 100
+  "wobble {wobble} · hop {hop} · tension {percentage}% ({kgf} kgf)"
 }
 
 // Names the spoke where a measurement is largest, unless it's zero all the way around.

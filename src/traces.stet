@@ -39,11 +39,11 @@ pub fn show(app: App, layout: Layout) {
     })
   }
 
-  draw(app, wobble_trace, share: 5)
+  draw(app, wobble_trace, height_weight: 5)
   hop_heading(app.wheel())
-  draw(app, hop_trace, share: 4)
+  draw(app, hop_trace, height_weight: 4)
   tension_heading(app.wheel())
-  draw(app, tension_trace, share: 4)
+  draw(app, tension_trace, height_weight: 4)
   ui.canvas(height: :fixed(2), (edit frame) => {
     plot.draw_spoke_names(edit frame, app.rotation.spoke, app.rotation.position())
   })
@@ -102,10 +102,10 @@ fn heading(name: Str, status: Run, limit: Str) {
 }
 
 // The scale never zooms in past the starting wheel's, or a trace would grow as the wheel improved.
-fn draw(app: App, trace_of: fn(Wheel) -> Trace, share: u16) {
+fn draw(app: App, trace_of: fn(Wheel) -> Trace, height_weight: u16) {
   shown = trace_of(app.wheel())
   range = shown.range_needed().union(trace_of(app.work.start).range_needed())
-  ui.canvas(height: :weighted(share), (edit frame) => {
+  ui.canvas(height: :weighted(height_weight), (edit frame) => {
     plot.draw_trace(edit frame, shown, range, app.rotation.position())
   })
 }

@@ -71,12 +71,13 @@ fn with_traces(app: App, layout: Layout) {
   ui.column(height: :fixed(layout.message_rows), () => message.words(app).show())
 }
 
-// The headings get whatever room is left. So does the gauge's line, when the message is long.
+// The headings get whatever rows are left. When the message is long, so does the gauge's line,
+// which has first pick of them.
 fn words_only(app: App) {
   ui.label("Too small for the traces. Try 80 by 24.", style: Style { reverse: true })
   words = message.words(app)
-  ui.with_size((_, _) => {
-    ui.with_size((_, _) => traces.show_headings(app.wheel()))
+  in_spare_rows(() => {
+    in_spare_rows(() => traces.show_headings(app.wheel()))
     if words.is_long { gauge_line(app) }
   })
 
@@ -84,6 +85,11 @@ fn words_only(app: App) {
   verdict.show(app.wheel())
   words.show()
 }
+
+// Draws `children` in the rows that their siblings leave, which may be none. A column that fills
+// would still take a row for its content, and cut the message short. `with_size` doesn't, since its
+// height doesn't depend on its children.
+fn in_spare_rows(children: fn()) { ui.with_size((_, _) => children()) }
 
 fn handle_keys(edit app: App) {
   if ui.is_pressed(:char(' ')) { app.spin_or_stop() }
