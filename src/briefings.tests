@@ -1,10 +1,10 @@
 // What a lesson's briefing says once its wheel has been turned.
+import ./key_codes { right }
 import ./lessons { Lesson }
 import ./stand { Stand, heading_rows, in_one_line, least_sizes }
 import ./verdict
 import ./wheel { Nipple, Spoke, Wheel, all_spokes }
 
-const right = "\x1b[C"
 const at_the_start = "At the start (press c for advice now):"
 
 const new_fault =
@@ -109,8 +109,8 @@ test "however long a briefing is obeyed, it never asks for more of an overtight 
   }
 }
 
-// The troubles that a briefing has to have been written for.
-fn troubles(wheel: Wheel) -> Set<Text> {
+// The faults that a briefing has to have been written for.
+fn faults_to_allow_for(wheel: Wheel) -> Set<Text> {
   var found = Set<Text>()
   for spoke in all_spokes {
     if wheel.tension(spoke) < 800 { found.add("{spoke} slack") }
@@ -122,7 +122,7 @@ fn troubles(wheel: Wheel) -> Set<Text> {
   found
 }
 
-// These are small, so that many wheels have just one new trouble, or none.
+// These are small, so that many wheels have just one new fault, or none.
 type Laps = Int where -2 <= it <= 2
 type Turns = Int where -5 <= it <= 5
 
@@ -140,7 +140,7 @@ test "a failing lesson has the whole of the right message for its wheel, on any 
   if stand.press("").contains(" PASS ") { return }
 
   (start, wheel) = (lesson.starting_wheel(), stand.app.wheel())
-  expected = if not troubles(start).has_all(troubles(wheel)) {
+  expected = if not faults_to_allow_for(start).has_all(faults_to_allow_for(wheel)) {
     new_fault
   } else if wheel != start {
     "{at_the_start} {lesson.briefing()}"

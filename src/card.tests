@@ -1,8 +1,6 @@
+import ./key_codes { escape, page_down, right }
+import ./sample_wheels { five_reasons }
 import ./stand { Stand, dialog_words, in_one_line, least_sizes }
-import ./wheel { Nipple }
-
-const escape = "\x1b"
-const right = "\x1b[C"
 
 // Hands the wheel in after these keys, and returns all that the card says but how to close it.
 fn Stand.card_after(edit self, keys: Str) -> Text {
@@ -51,8 +49,7 @@ test "after a restart, the card has the new turns and all the hints" {
 }
 
 test "the longest card is whole on the smallest screens with traces" {
-  nipples = List.filled_by(32, spoke => Nipple(if spoke % 2 == 1 and spoke < 22 { 8 } else { -10 }))
-  var stand = Stand.holding(:loose_spoke, nipples, each(least_sizes))
+  var stand = Stand.holding(:loose_spoke, five_reasons, each(least_sizes))
   expect stand.card_after("")
     == "Grade: Fail 21 spokes dangerously slack, 11 spokes overtight, wobble, hop, off center "
       + "306 turns and 0 hints. {coach_takes(5)} Short of Pass: "
@@ -64,7 +61,7 @@ test "no other key works while the card is up, and closing it leaves everything 
   var stand = Stand.new()
   before = stand.press(each("", "c", "c "))
   card = stand.press("h")
-  expect stand.press("tlcfR12jnp? ][\r\t{right}\x1b[6~") == card and stand.wait(20) == card
+  expect stand.press("tlcfR12jnp? ][\r\t{right}{page_down}") == card and stand.wait(20) == card
   expect stand.press(each(escape, "h")) == before
 }
 

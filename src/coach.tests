@@ -1,5 +1,6 @@
 import random
 import ./inspection { faults }
+import ./sample_wheels { with_run }
 import ./score { deviation, squares_per_point }
 import ./wheel { Hub, Nipple, Spoke }
 
@@ -58,13 +59,6 @@ test "the coach doesn't name a measurement that's worse as a whole, for one read
   expect advice.turn == Turn { spoke: 24, direction: :loosen }
   expect squares(advice.outcome, :tension) > squares(wheel, :tension)
   expect advice.main_benefit(wheel) == :wobble
-}
-
-// A front wheel that's perfect apart from a run of nipples.
-fn with_run(nipples: [Nipple]) -> Wheel {
-  var wheel = Wheel { hub: :front }
-  for spoke, nipple in nipples { wheel.nipples[spoke] = nipple }
-  wheel
 }
 
 test "the coach doesn't ease a wobble by making spokes dangerous, or by adding a hop" {

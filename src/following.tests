@@ -1,10 +1,9 @@
 // Following the coach with f.
+import ./key_codes { escape, right, up }
 import ./lessons { Lesson }
+import ./sample_wheels { Roughly }
 import ./stand { Stand, dialog_words, in_one_line, least_sizes, name_of }
 import ./wheel { Direction, Nipple, Turn }
-
-const escape = "\x1b"
-const right = "\x1b[C"
 
 // Presses f, and checks that it makes just this turn and stops there. Returns the screen.
 fn Stand.expect_follows(edit self, direction: Direction, name: Str) -> Text {
@@ -121,7 +120,7 @@ test "at a turn with a cost, f does just what c does, and t, l or an arrow makes
   expect stand.press(each("f", "fff", "] f")) == warned
   expect stand.app.wheel() == before and stand.card().contains(" 4 turns and 1 hint.")
 
-  expect in_one_line(stand.press(each("t", "\x1b[A"))).contains("R12 went slack")
+  expect in_one_line(stand.press(each("t", up))).contains("R12 went slack")
   expect stand.card().contains(" 5 turns and 1 hint.")
 }
 
@@ -138,9 +137,6 @@ fn Stand.follow_by_hand(edit self) -> Text {
 
   @press(if advised.contains("Press t,") { "t" } else { "l" })
 }
-
-// Costs are common when spokes are near the edge of their tolerance.
-type Roughly = Int where -4 <= it <= 4
 
 const other_keys: List<Text> = ["", "c", "c] ", " ", "]", "t", "cl", "c1", "cR"]
 

@@ -1,3 +1,4 @@
+import ./sample_wheels { with_run }
 import ./wheel { Hub, Nipple }
 
 // A front wheel with every left nipple in one position, and every right one in another.
@@ -7,13 +8,6 @@ fn evenly(left: Nipple, right: Nipple) -> Wheel {
     wheel.nipples[spoke] = if spoke % 2 == 0 { left } else { right }
   }
 
-  wheel
-}
-
-// A front wheel that's perfect apart from a run of nipples.
-fn with_run(nipples: [Nipple]) -> Wheel {
-  var wheel = Wheel { hub: :front }
-  for spoke, nipple in nipples { wheel.nipples[spoke] = nipple }
   wheel
 }
 

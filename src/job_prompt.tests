@@ -1,7 +1,5 @@
+import ./key_codes { backspace, escape, right, up }
 import ./stand { Stand, dialog_words, least_sizes }
-
-const escape = "\x1b"
-const backspace = "\x7f"
 
 test "digits and Backspace edit the number, and Enter opens it, with no lesson opened on the way" {
   var stand = Stand.new()
@@ -40,7 +38,7 @@ test "cancelling leaves the wheel and its advice as they were" {
 test "other keys do nothing" {
   var stand = Stand.new()
   asking = stand.press("j{backspace}5")
-  expect stand.press("tlcfhjnpqR? ][-\t\x1b[C\x1b[A") == asking and not stand.session.has_quit()
+  expect stand.press("tlcfhjnpqR? ][-\t{right}{up}") == asking and not stand.session.has_quit()
 }
 
 test "Enter alone opens the lowest job that hasn't been opened, by any key" {

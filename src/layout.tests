@@ -3,6 +3,7 @@ import ./app { App }
 import ./lessons { Lesson }
 import ./message
 import ./readings
+import ./sample_wheels { five_reasons }
 import ./stand { Stand, in_one_line, name_of }
 import ./units
 import ./verdict
@@ -68,8 +69,7 @@ test "a screen has the traces and every reading, or says that it's too small" (
 
 test "the smallest screens have room for five reasons, with any briefing or with advice" {
   set_time_limit(120s)
-  nipples = List.filled_by(32, spoke => Nipple(if spoke % 2 == 1 and spoke < 22 { 8 } else { -10 }))
-  var stand = Stand.holding(each(Lesson.all), nipples)
+  var stand = Stand.holding(each(Lesson.all), five_reasons)
   expect verdict.reasons(stand.app.wheel())
     == "21 spokes dangerously slack, 11 spokes overtight, wobble, hop, off center"
   _ = stand.press(each("", "c]"))

@@ -2,6 +2,7 @@
 import sockets { FakeSignals }
 import system { FakeEnv, FakeLog, FakeStdin, FakeStdout }
 import unix { FakeTerminal }
+import ./key_codes { escape }
 
 with Env = FakeEnv.new(),
   Log = FakeLog.new(),
@@ -48,8 +49,6 @@ fn run_typing(pieces: [Str]) -> (u8, Text) {
   (_, some(printed)) = output.cut_text("\x1b[?1049l") else panic("it didn't leave its screen")
   (exit_code, printed)
 }
-
-const escape = "\x1b"
 
 test "each wheel's latest card is printed in order, whatever was done to it afterward" {
   (key, exit_code) = each(("q", u8(0)), ("\x03", u8(130)))

@@ -1,9 +1,9 @@
 // What becomes of the coach's advice when a turn is refused.
+import ./key_codes { left, right }
 import ./lessons { Lesson }
+import ./sample_wheels { Roughly }
 import ./stand { Stand, dialog_words, heading_rows, in_one_line, least_sizes, name_of }
 import ./wheel { Nipple, Spoke }
-
-const right = "\x1b[C"
 
 test "advice outlasts a refused turn, and following it isn't a second hint" {
   var stand = Stand.new()
@@ -51,7 +51,7 @@ test "a refusal takes the place of the coach's praise, and c takes it away" {
   followed = stand.press("t".repeat(8) + right.repeat(9) + "llf")
   expect followed.contains("\nCoach: good. The error fell from 1,755 to 1,552.")
 
-  refused = stand.press("\x1b[D".repeat(9) + "t")
+  refused = stand.press(left.repeat(9) + "t")
   expect refused.contains("\nL1 won't go any tighter. Its nipple would strip.\n\n")
   expect not refused.contains("Coach")
 
@@ -59,8 +59,6 @@ test "a refusal takes the place of the coach's praise, and c takes it away" {
   expect advised.contains("\nCoach: tighten R10 ") and not advised.contains("won't")
   expect dialog_words(stand.press("h")).contains(" 11 turns and 2 hints.")
 }
-
-type Roughly = Int where -4 <= it <= 4
 
 test "a refusal at any spoke changes only the advice's last line, wherever the advice is whole" (
   lesson: Lesson,

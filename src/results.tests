@@ -1,4 +1,5 @@
 // Compares the cards and the printed lines with an instructor's own tally, after any keys.
+import ./key_codes { escape }
 import ./stand { Stand, dialog_words }
 import ./wheel { Wheel, all_spokes }
 
@@ -93,7 +94,7 @@ test "each card and printed line has the grade, turns and hints of when it was h
         _ = stand.press("R")
         tally.turns = 0
       }
-      :cancel_job => _ = stand.press("j7\x1b")
+      :cancel_job => _ = stand.press("j7{escape}")
       :hand_in => tally.hand_in(edit stand, chosen.label)
     }
 

@@ -22,11 +22,11 @@ test "a perfect wheel has no error, and a single quarter turn shows" {
   expect error(wheel) > 0
 }
 
-test "a wheel has no excess exactly when it passes" (nipples: [Slightly; 32]) {
+test "a wheel has no excess exactly when it passes" (nipples: [Borderline; 32]) {
   var wheel = Wheel { hub: each(:front, :rear) }
   for spoke, nipple in nipples { wheel.nipples[spoke] = nipple }
   expect (excess(wheel) == 0) == inspection.passes(wheel)
 }
 
 // Wheels whose nipples are this close to perfect sometimes pass and sometimes fail.
-type Slightly = Int where -2 <= it <= 1
+type Borderline = Int where -2 <= it <= 1

@@ -2,6 +2,7 @@
 import extra/term_ui as ui
 import extra/tui { Frame }
 import ./app { App }
+import ./key_codes
 import ./lessons { Lesson }
 import ./view
 import ./wheel { Nipple, Spoke }
@@ -52,7 +53,7 @@ pub fn Stand.press(edit self, keys: Str) -> Text {
 
 // Brings the spoke with this number to the gauge, and types these keys.
 pub fn Stand.press_at(edit self, number: Int, keys: Str) {
-  _ = @press("\x1b[C".repeat((number - 1 - @app.rotation.spoke).floor_mod(32)) + keys)
+  _ = @press(key_codes.right.repeat((number - 1 - @app.rotation.spoke).floor_mod(32)) + keys)
 }
 
 pub fn Stand.wait(edit self, ticks: Int) -> Text {

@@ -1,7 +1,9 @@
 // These tests read the dots back off the whole screen, as an apprentice would: they find a trace by
 // its heading, and a spoke by its name. They use none of the drawing code to say what's right.
 import extra/tui { Color, Frame }
+import ./key_codes { right }
 import ./lessons { Lesson }
+import ./sample_wheels { Slightly }
 import ./stand { Stand, column_of, least_sizes, name_of }
 import ./wheel { Nipple, Spoke }
 
@@ -245,7 +247,7 @@ test "the wobble trace doesn't cut the hub's label, as a job's wheel is taken on
   var stand = Stand.new()
   _ = stand.press("j{each(8, 12, 16, 19, 58)}\r")
   for _ in 0..32 {
-    _ = stand.press("\x1b[C")
+    _ = stand.press(right)
 
     // The wheel comes to rest in four ticks.
     for _ in 0..=4 {
@@ -315,9 +317,6 @@ fn expect_worst(status: Str, readings: [Int]) {
     expect readings[(name[1..].to_int() else 0) - 1].abs() == worst
   }
 }
-
-// Wheels whose nipples are this close to perfect pass some measurements and fail others.
-type Slightly = Int where -3 <= it <= 3
 
 test "each heading has the mark and the worst reading of its own measurement" (
   lesson: Lesson,

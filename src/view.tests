@@ -1,14 +1,9 @@
 import extra/tui { Color }
 import ./app { Hint }
+import ./key_codes { down, escape, left, page_down, right, up }
+import ./score
 import ./stand { Stand, name_of }
 import ./wheel { Nipple, Spoke }
-import ./score
-
-const left = "\x1b[D"
-const right = "\x1b[C"
-const up = "\x1b[A"
-const down = "\x1b[B"
-const page_down = "\x1b[6~"
 
 test "the first screen has three traces, and says that the model is simplified" {
   screen = Stand.new().press("")
@@ -258,7 +253,7 @@ test "help explains the model, and keeps keys from the wheel until it's closed" 
   before = stand.press("")
   page = stand.press("?tn")
   expect page.contains("The model is simplified.") and page.contains("Press Esc or ? to go back.")
-  expect stand.press(each("?", "\x1b")) == before
+  expect stand.press(each("?", escape)) == before
 }
 
 test "the wheel keeps spinning behind help" {

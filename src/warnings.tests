@@ -1,11 +1,11 @@
 // What the coach says that its advice will cost, and what it says once the turn is made.
 import ./inspection { passes }
+import ./key_codes { right }
 import ./lessons { Lesson }
+import ./sample_wheels { Roughly }
 import ./score
 import ./stand { Stand, heading_rows, in_one_line, name_of }
 import ./wheel { Nipple, Wheel, all_spokes }
-
-const right = "\x1b[C"
 
 test "advice that makes a neighbor slack says so first, and isn't called good afterward" {
   var stand = Stand.new()
@@ -20,7 +20,7 @@ test "advice that makes a neighbor slack says so first, and isn't called good af
 }
 
 // All that's out of tolerance, in the words that a warning would use for it.
-fn troubles(wheel: Wheel) -> Set<Text> {
+fn out_of_tolerance(wheel: Wheel) -> Set<Text> {
   var found = Set<Text>()
   for spoke in all_spokes {
     if wheel.tension(spoke) < 800 { found.add("{name_of(spoke)} slack") }
@@ -59,7 +59,7 @@ fn Stand.follow_coach(edit self) -> List<Text> {
   followed = @press(rest.first_bytes(1))
   report = in_one_line(followed)
 
-  costs = troubles(@app.wheel()).difference(troubles(before)).keys().sorted()
+  costs = out_of_tolerance(@app.wheel()).difference(out_of_tolerance(before)).keys().sorted()
   expect costs_after(advice, "Warning: expect ") == costs
   expect advice.contains("Warning") != costs.is_empty() and not report.contains("Warning")
   expect costs_after(report, "Coach: the cost was as expected: ") == costs
@@ -75,9 +75,6 @@ fn Stand.follow_coach(edit self) -> List<Text> {
   expect heading_rows(followed) == heading_rows(advised)
   costs
 }
-
-// Three or four quarter turns take a spoke to the edge of its tolerance, where costs are common.
-type Roughly = Int where -4 <= it <= 4
 
 test "whoever follows the coach is warned of all that goes wrong, and of nothing else" (
   lesson: Lesson,
