@@ -11,12 +11,7 @@ fn Stand.with_job(job: Job, size: (Int, Int) = (80, 24)) -> Stand {
 // Does what the coach says until the wheel passes, and returns how many turns that took.
 fn Stand.pass_with_coach(edit self) -> Int {
   var turns = 0
-  while @press("c").contains(" FAIL ") {
-    (_, some(rest)) = in_one_line(@press("")).cut_text(" Press ") else panic("there's no advice")
-    _ = @press(rest.first_bytes(1))
-    turns += 1
-  }
-
+  while @ask_and_turn().turned is not none { turns += 1 }
   turns
 }
 
@@ -61,12 +56,12 @@ test "n and p do nothing at the ends, and 1 to 7 still open lessons" {
 test "following the coach passes a job in just the turns that its card gives" {
   set_time_limit(120s)
   var stand = Stand.with_job(12)
-  first_card = dialog_words(stand.press("th"))
-  _ = stand.press("hR")
+  first_card = stand.card(after: "t")
+  _ = stand.press("R")
   turns = stand.pass_with_coach()
   coach_takes = "The coach takes {turns} turns"
   expect first_card.contains("1 turn and 0 hints. {coach_takes}")
-  expect dialog_words(stand.press("h")).contains("{turns} turns and {turns} hints. {coach_takes}")
+  expect stand.card().contains("{turns} turns and {turns} hints. {coach_takes}")
 }
 
 test "a job that passes mentions h, and n unless it's the last" {
@@ -105,9 +100,8 @@ test "a job that's trued by hand can be perfect, and its card is then short of n
       + "Press h to hand this in. Press n for the next job.\n"
   )
 
-  expect dialog_words(stand.press("h"))
-    == "Grade: Excellent 24 turns and 0 hints. The coach takes 12 turns to pass the starting "
-      + "wheel. Press Esc or h to go back."
+  expect stand.card()
+    == "Grade: Excellent 24 turns and 0 hints. The coach takes 12 turns to pass the starting wheel."
   expect results.lines(stand.app) == ["Job 1: Excellent, turns 24, hints 0"]
 }
 

@@ -16,13 +16,6 @@ fn Stand.expect_follows(edit self, direction: Direction, name: Str) -> Text {
   screen
 }
 
-// Hands the wheel in, and closes its card again.
-fn Stand.card(edit self) -> Text {
-  words = dialog_words(@press("h"))
-  _ = @press(escape)
-  words
-}
-
 test "f makes the coach's turn without c, and five of them pass the first lesson" {
   var stand = Stand.new()
   expect stand.expect_follows(:tighten, "R10")
@@ -130,14 +123,6 @@ test "f warns again if the warning has gone from the screen" {
   expect stand.card().contains(" 4 turns and 2 hints.")
 }
 
-// What f stands for: c, and then the key that the screen gives, unless there's a warning.
-fn Stand.follow_by_hand(edit self) -> Text {
-  advised = @press("c")
-  if advised.contains(" PASS ") or advised.contains("Warning: ") { return advised }
-
-  @press(if advised.contains("Press t,") { "t" } else { "l" })
-}
-
 const other_keys: List<Text> = ["", "c", "c] ", " ", "]", "t", "cl", "c1", "cR"]
 
 test "on any wheel and after other keys, f does what c and then t or l would" (
@@ -151,7 +136,8 @@ test "on any wheel and after other keys, f does what c and then t or l would" (
   for choice in choices {
     keys = other_keys[choice % other_keys.size]
     _ = by_hand.press(keys)
-    expect by_f.press("{keys}f") == by_hand.follow_by_hand()
+    coached = by_hand.ask_and_turn(stops_at_warning: true)
+    expect by_f.press("{keys}f") == (coached.turned else coached.advised)
     expect by_f.app.work == by_hand.app.work and by_f.app.rotation == by_hand.app.rotation
   }
 }

@@ -4,7 +4,7 @@ import ./lessons { Lesson }
 import ./message
 import ./readings
 import ./sample_wheels { five_reasons }
-import ./stand { Stand, in_one_line, name_of }
+import ./stand { Stand, in_one_line, least_sizes, least_sizes_for_words, name_of }
 import ./units
 import ./verdict
 import ./wheel { Nipple }
@@ -32,19 +32,20 @@ fn expect_readings(words: Str, app: App) {
   )
 }
 
-// The sizes here are the ones that README.md gives.
+fn is_at_least(sizes: [(Int, Int)], columns: Int, rows: Int) -> Bool {
+  sizes.any(size => columns >= size.0 and rows >= size.1)
+}
+
 fn expect_usable(edit stand: Stand, columns: Int, rows: Int) {
   stand.session.resize((columns, rows))
   screen = stand.press("")
   words = in_one_line(screen)
   has_traces = ["Wobble", "Hop", "Tension"].all(heading => has_trace_under(screen, heading))
-  if [(80, 15), (56, 20), (40, 23)].any(size => columns >= size.0 and rows >= size.1) {
-    expect has_traces
-  }
+  if is_at_least(least_sizes, columns, rows) { expect has_traces }
 
   expect words.contains("Too small") != has_traces
   if has_traces { expect_readings(words, stand.app) }
-  if has_traces or (columns >= 80 and rows >= 7) or (columns >= 40 and rows >= 13) {
+  if has_traces or is_at_least(least_sizes_for_words, columns, rows) {
     expect words.contains("Error {readings.error_text(stand.app.wheel())} ")
     expect words.contains(verdict.reasons(stand.app.wheel()))
     said = message.words(stand.app)
@@ -73,7 +74,7 @@ test "the smallest screens have room for five reasons, with any briefing or with
   expect verdict.reasons(stand.app.wheel())
     == "21 spokes dangerously slack, 11 spokes overtight, wobble, hop, off center"
   _ = stand.press(each("", "c]"))
-  for (columns, rows) in [(80, 15), (56, 20), (40, 23), (80, 7), (40, 13)] {
+  for (columns, rows) in least_sizes + least_sizes_for_words {
     expect_usable(edit stand, columns, rows)
     expect_usable(edit stand, columns - 1, rows)
     expect_usable(edit stand, columns, rows - 1)
@@ -83,7 +84,7 @@ test "the smallest screens have room for five reasons, with any briefing or with
 test "the smallest screens without traces have room for a briefing that's marked" {
   var stand = Stand.new()
   expect stand.press("{each(1..=7)}t").contains("At the start")
-  for (columns, rows) in [(80, 7), (40, 13)] { expect_usable(edit stand, columns, rows) }
+  for (columns, rows) in least_sizes_for_words { expect_usable(edit stand, columns, rows) }
 }
 
 test "at 80 by 7, the gauge's line gives way to a marked briefing, and then comes back" {
@@ -110,7 +111,7 @@ test "the smallest screens have room for five reasons, with a warning and then w
   expect advised.contains("Warning: ") and advised.contains("overtight, wobble, hop, off center")
   (keys, words) = each(("", "Warning: "), ("]", "Warning: "), ("t", "the cost was as expected"))
   expect stand.press(keys).contains(words)
-  for (columns, rows) in [(80, 15), (56, 20), (40, 23), (80, 7), (40, 13)] {
+  for (columns, rows) in least_sizes + least_sizes_for_words {
     expect_usable(edit stand, columns, rows)
   }
 }

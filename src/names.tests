@@ -1,5 +1,5 @@
 // The two rows of spokes' names under the traces.
-import ./stand { Stand, column_of, name_of }
+import ./stand { Stand, column_of, in_one_line, name_of }
 import ./wheel { Spoke, all_spokes }
 
 // Returns the two rows above the gauge's readings: the left spokes' names, and the right ones'.
@@ -13,7 +13,7 @@ fn name_rows(screen: Str) -> List<Text> {
 fn names_after(keys: Str, size: (Int, Int)) -> List<Text> {
   var stand = Stand.new(size)
   _ = stand.press(keys)
-  name_rows(stand.wait(8)).map(row => row.words().list().join(" "))
+  name_rows(stand.wait(8)).map(row => in_one_line(row))
 }
 
 test "a name that would cross the screen's edge is left out" {

@@ -2,7 +2,9 @@
 import ./key_codes { left, right }
 import ./lessons { Lesson }
 import ./sample_wheels { Roughly }
-import ./stand { Stand, dialog_words, heading_rows, in_one_line, least_sizes, name_of }
+import ./stand {
+  Stand, dialog_words, heading_rows, in_one_line, least_sizes, least_sizes_for_words, name_of,
+}
 import ./wheel { Nipple, Spoke }
 
 test "advice outlasts a refused turn, and following it isn't a second hint" {
@@ -13,7 +15,7 @@ test "advice outlasts a refused turn, and following it isn't a second hint" {
 
   followed = stand.press(each("f", "ct", "t"))
   expect followed.contains("The error fell from 1,059 to 858.") and not followed.contains("won't")
-  expect dialog_words(stand.press("h")).contains(" 3 turns and 2 hints.")
+  expect stand.card().contains(" 3 turns and 2 hints.")
 }
 
 test "a warning, its advice and a refusal are all whole, and the traces don't move" {
@@ -27,7 +29,7 @@ test "a warning, its advice and a refusal are all whole, and the traces don't mo
   expect words.contains(". R10 won't go any looser. Its nipple would fall off. space spin")
 
   expect in_one_line(stand.press("t")).contains("R12 went slack")
-  expect dialog_words(stand.press("h")).contains(" 7 turns and 1 hint.")
+  expect stand.card().contains(" 7 turns and 1 hint.")
 }
 
 test "a refusal stays until the next c, f or turn, or until a wheel is opened" {
@@ -57,7 +59,7 @@ test "a refusal takes the place of the coach's praise, and c takes it away" {
 
   advised = stand.press("c")
   expect advised.contains("\nCoach: tighten R10 ") and not advised.contains("won't")
-  expect dialog_words(stand.press("h")).contains(" 11 turns and 2 hints.")
+  expect stand.card().contains(" 11 turns and 2 hints.")
 }
 
 test "a refusal at any spoke changes only the advice's last line, wherever the advice is whole" (
@@ -81,7 +83,7 @@ test "a refusal at any spoke changes only the advice's last line, wherever the a
   stand.app.move_by(i8(stuck - stand.app.rotation.spoke))
   _ = stand.press(key)
   expected = "{advised.cut_text(" Press ").0} {name_of(stuck)} won't go any {refusal} space spin"
-  for size in least_sizes + [(80, 7), (40, 13)] {
+  for size in least_sizes + least_sizes_for_words {
     stand.session.resize(size)
     expect in_one_line(stand.press("")).contains(expected)
   }

@@ -17,7 +17,7 @@ type Step =
   | loosen
   | move
   | ask
-  | follow_coach
+  | ask_and_turn
   | follow_by_f
   | restart
   | cancel_job
@@ -43,13 +43,26 @@ fn earned(wheel: Wheel) -> Str {
 
 fn has_advice(screen: Str) -> Bool { screen.contains(" a quarter turn, mainly for ") }
 
-fn Tally.turn(edit self, edit stand: Stand, key: Str) {
-  if not stand.press(key).contains("won't go any") { @turns += 1 }
+// Goes by the screen after t or l.
+fn Tally.count_turn(edit self, screen: Str) {
+  if not screen.contains("won't go any") { @turns += 1 }
+}
+
+// Goes by the screens before and after c.
+fn Tally.count_hint(edit self, before: Str, after: Str) {
+  if has_advice(after) and not has_advice(before) { @hints += 1 }
 }
 
 fn Tally.ask(edit self, edit stand: Stand) {
-  had_advice = has_advice(stand.press(""))
-  if has_advice(stand.press("c")) and not had_advice { @hints += 1 }
+  before = stand.press("")
+  @count_hint(before, stand.press("c"))
+}
+
+fn Tally.ask_and_turn(edit self, edit stand: Stand) {
+  before = stand.press("")
+  coached = stand.ask_and_turn()
+  @count_hint(before, coached.advised)
+  if coached.turned is some(screen) { @count_turn(screen) }
 }
 
 fn Tally.follow_by_f(edit self, edit stand: Stand) {
@@ -78,17 +91,11 @@ test "each card and printed line has the grade, turns and hints of when it was h
     edit tally = tallies[Int(chosen)]
     match step {
       :open(choice) => _ = stand.press(choice.keys)
-      :tighten => for _ in 0..2 { tally.turn(edit stand, "t") }
-      :loosen => tally.turn(edit stand, "l")
+      :tighten => for _ in 0..2 { tally.count_turn(stand.press("t")) }
+      :loosen => tally.count_turn(stand.press("l"))
       :move => _ = stand.press("]")
       :ask => tally.ask(edit stand)
-      :follow_coach => for _ in 0..5 {
-        tally.ask(edit stand)
-        screen = stand.press("")
-        if has_advice(screen) {
-          tally.turn(edit stand, if screen.contains("Press t,") { "t" } else { "l" })
-        }
-      }
+      :ask_and_turn => for _ in 0..5 { tally.ask_and_turn(edit stand) }
       :follow_by_f => for _ in 0..3 { tally.follow_by_f(edit stand) }
       :restart => {
         _ = stand.press("R")

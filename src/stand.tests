@@ -56,6 +56,29 @@ pub fn Stand.press_at(edit self, number: Int, keys: Str) {
   _ = @press(key_codes.right.repeat((number - 1 - @app.rotation.spoke).floor_mod(32)) + keys)
 }
 
+// The screen after c, and the one after the advised turn, if that was made.
+pub data Coached { advised: Text, turned: Text? = none }
+
+// Asks the coach, and presses the key that the screen gives, unless the wheel passes. This never
+// presses f, so f can be compared with it.
+pub fn Stand.ask_and_turn(edit self, stops_at_warning: Bool = false) -> Coached {
+  advised = @press("c")
+  if advised.contains(" PASS ") { return Coached { advised } }
+  if stops_at_warning and advised.contains("Warning: ") { return Coached { advised } }
+
+  (_, some(rest)) = advised.cut_text("\nPress ") else panic("there's no advice")
+  Coached { advised, turned: @press(rest.first_bytes(1)) }
+}
+
+// Hands the wheel in after these keys, and closes its card again. Returns all that the card says
+// but how to close it.
+pub fn Stand.card(edit self, after: Str = "") -> Text {
+  screen = @press("{after}h")
+  expect screen.contains("Simplified model")
+  _ = @press(key_codes.escape)
+  dialog_words(screen).strip_suffix(" Press Esc or h to go back.") else panic("it's cut short")
+}
+
 pub fn Stand.wait(edit self, ticks: Int) -> Text {
   for _ in 0..ticks {
     @session.advance(view.tick)
@@ -65,7 +88,9 @@ pub fn Stand.wait(edit self, ticks: Int) -> Text {
   @frame().text()
 }
 
+// The smallest screens that README.md promises traces on, and then those for just the words.
 pub const least_sizes: List<(Int, Int)> = [(80, 15), (56, 20), (40, 23)]
+pub const least_sizes_for_words: List<(Int, Int)> = [(80, 7), (40, 13)]
 
 pub fn heading_rows(screen: Str) -> List<Int?> {
   ["Wobble", "Hop", "Tension", "Gauge at"].map(heading => {

@@ -2,7 +2,7 @@ import extra/tui { Color }
 import ./app { Hint }
 import ./key_codes { down, escape, left, page_down, right, up }
 import ./score
-import ./stand { Stand, name_of }
+import ./stand { Stand, in_one_line, name_of }
 import ./wheel { Nipple, Spoke }
 
 test "the first screen has three traces, and says that the model is simplified" {
@@ -74,7 +74,7 @@ test "each lesson opens by its number, with its whole briefing on 80 by 24" {
   lesson = each(Lesson.all)
   screen = Stand.new().press("{Int(lesson) + 1}")
   expect screen.contains(lesson.title) and screen.contains("Simplified model")
-  expect screen.words().list().join(" ").contains(lesson.briefing())
+  expect in_one_line(screen).contains(lesson.briefing())
   expect screen.contains("FAIL") and not screen.contains("…")
 }
 
@@ -148,8 +148,7 @@ test "an apprentice who does just what the screen says passes every lesson" {
   for _ in Lesson.all {
     while screen.contains(" FAIL ") {
       before = shown_error(screen)
-      (_, some(rest)) = stand.press("c").cut_text("\nPress ") else panic("there's no advice")
-      screen = stand.press(rest.first_bytes(1))
+      screen = stand.ask_and_turn().turned else panic("there's no advice")
       expect shown_error(screen) < before and not screen.contains("…")
       expect screen.contains("ready to ride") == screen.contains(" PASS ")
     }
@@ -245,7 +244,7 @@ test "the verdict is red for a failure, and green for a pass" {
 test "a narrow screen has every reason, even when there are five" {
   var stand = Stand.holding(:slack, [8, 0, 8, -10, 0, -10, -10, -10], (each(40, 56, 80), 24))
   expect inspection.faults(stand.app.wheel()).size == 5
-  expect stand.press("").words().list().join(" ").contains(verdict.reasons(stand.app.wheel()))
+  expect in_one_line(stand.press("")).contains(verdict.reasons(stand.app.wheel()))
 }
 
 test "help explains the model, and keeps keys from the wheel until it's closed" {
@@ -265,9 +264,7 @@ test "the wheel keeps spinning behind help" {
 }
 
 // The words on a screen that help fills, without its border and line breaks.
-fn help_words(screen: Str) -> Text {
-  screen.replace("│", " ").replace("┃", " ").words().list().join(" ")
-}
+fn help_words(screen: Str) -> Text { in_one_line(screen.replace("│", " ").replace("┃", " ")) }
 
 test "on a small screen, help opens on all that it says of the model, and how to see the rest" {
   var stand = Stand.new(each((78, 22), (60, 20), (56, 18), (40, 12)))

@@ -4,7 +4,7 @@ import ./key_codes { right }
 import ./lessons { Lesson }
 import ./sample_wheels { Roughly }
 import ./score
-import ./stand { Stand, heading_rows, in_one_line, name_of }
+import ./stand { Coached, Stand, heading_rows, in_one_line, least_sizes, name_of }
 import ./wheel { Nipple, Wheel, all_spokes }
 
 test "advice that makes a neighbor slack says so first, and isn't called good afterward" {
@@ -49,15 +49,12 @@ fn costs_after(words: Str, opening: Str) -> List<Text> {
   costs.sorted()
 }
 
-// Asks the coach, and presses the key that the screen gives. Checks all that's said against the
-// wheel itself, and returns what the turn cost.
-fn Stand.follow_coach(edit self) -> List<Text> {
+// Makes the advised turn by hand, and checks all that's said against the wheel itself. Returns what
+// the turn cost.
+fn Stand.checked_turn(edit self) -> List<Text> {
   (before, unadvised) = (@app.wheel(), @press(""))
-  advised = @press("c")
-  advice = in_one_line(advised)
-  (_, some(rest)) = advice.cut_text(" Press ") else panic("there's no advice")
-  followed = @press(rest.first_bytes(1))
-  report = in_one_line(followed)
+  Coached { advised, turned: some(followed) } = @ask_and_turn() else panic("there's no advice")
+  (advice, report) = (in_one_line(advised), in_one_line(followed))
 
   costs = out_of_tolerance(@app.wheel()).difference(out_of_tolerance(before)).keys().sorted()
   expect costs_after(advice, "Warning: expect ") == costs
@@ -86,26 +83,26 @@ test "whoever follows the coach is warned of all that goes wrong, and of nothing
     Stand.holding(lesson, nipples.map(nipple => Nipple(nipple)), (40 + extra_columns % 50, 24))
   for _ in 0..8 {
     if passes(stand.app.wheel()) { return }
-    _ = stand.follow_coach()
+    _ = stand.checked_turn()
   }
 }
 
 test "advice that costs nothing has no warning, and is called good" {
   var stand = Stand.new()
   expect stand.press("c").contains("wobble, hop\nCoach: tighten R10 ")
-  expect stand.follow_coach().is_empty()
+  expect stand.checked_turn().is_empty()
   expect stand.press("").contains("Coach: good. The error fell from 678 to 519.\nCarry on")
 }
 
 test "a spoke that goes overtight is a cost, though another already is" {
-  var stand = Stand.new(each((80, 24), (80, 15), (56, 20), (40, 23)))
+  var stand = Stand.new(each([(80, 24)] + least_sizes))
   stand.press_at(11, "tttt")
   stand.press_at(26, "tttt")
   advice = in_one_line(stand.press("c"))
   expect advice.contains(" 1 spoke overtight") and not advice.contains("Too small")
   expect advice.contains("Warning: expect L11 overtight. Coach: tighten R10 a quarter turn")
   expect advice.contains("from 1,175 to 994.")
-  expect stand.follow_coach() == ["L11 overtight"]
+  expect stand.checked_turn() == ["L11 overtight"]
 }
 
 // The coach is about to advise a turn that adds a wobble.
@@ -148,7 +145,7 @@ test "only the 34th turn of the slack lesson has a cost" {
       expect advised.contains("tighten L3 ") and advised.contains("from 2,206 to 2,188.")
     }
 
-    expect stand.follow_coach() == if number == 34 { ["L1 slack"] } else { [] }
+    expect stand.checked_turn() == if number == 34 { ["L1 slack"] } else { [] }
     if number == 1 { expect stand.press("").contains("✗ 66% to ") }
   }
 
@@ -185,9 +182,9 @@ const rare_costs: List<(Lesson, [Nipple; 32], Text)> = [
 
 test "several costs are all given, even on the smallest screens with traces" {
   (lesson, nipples, costs) = each(rare_costs)
-  var stand = Stand.holding(lesson, nipples, each((80, 15), (56, 20), (40, 23)))
+  var stand = Stand.holding(lesson, nipples, each(least_sizes))
   expect in_one_line(stand.press("c")).contains("Warning: expect {costs}. Coach: ")
-  _ = stand.follow_coach()
+  _ = stand.checked_turn()
 }
 
 test "a screen that's too small for all the words never has advice without its warning" {
