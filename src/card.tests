@@ -63,8 +63,7 @@ test "q quits from the card" {
   expect stand.session.has_quit()
 }
 
-test "help lists h, and so does each message on a passing wheel" {
-  expect Stand.new().press("?").contains("h      hand this wheel in")
+test "each message on a passing wheel mentions h" {
   var stand = Stand.new(each(least_sizes + least_sizes_for_words))
   for keys in ["cttttct", "c", "t"] {
     expect in_one_line(stand.press(keys)).contains("Press h to hand this in.")

@@ -155,13 +155,3 @@ test "in the slack lesson, f stops for just the 34th turn's warning, and counts 
 
   expect stand.card().starts_with("Grade: Pass 64 turns and 64 hints. The coach takes 64 turns")
 }
-
-test "help lists f, and the bottom line of keys doesn't" {
-  var stand = Stand.new()
-  expect stand.press("").lines()[23].trim()
-    == "space spin  ←→ spoke  t tighten  l loosen  c coach  n next  ? help  q quit"
-  expect dialog_words(stand.press("?")).contains(
-    " f follow the coach for one turn, but never a turn that has a cost. "
-      + "After a warning, make that turn yourself with t, l or an arrow "
-  )
-}

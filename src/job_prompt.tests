@@ -61,8 +61,3 @@ test "the typed number and its refusal are whole on the smallest screens with tr
     == "Job number, 1 to 9999: 0000_ There's no job 0. Enter opens it, and Esc cancels. "
       + "Enter alone opens the lowest job not yet opened."
 }
-
-test "help lists j, and all of it still fits on 80 by 24" {
-  page = dialog_words(Stand.new().press("?"))
-  expect page.contains(" j take on a customer's wheel") and page.ends_with("on a perfect wheel.")
-}

@@ -1,5 +1,7 @@
 // What an apprentice can see on screens of every size.
 import ./app { App }
+import ./inspection
+import ./key_codes { page_down }
 import ./lessons { Lesson }
 import ./message
 import ./readings
@@ -114,4 +116,41 @@ test "the smallest screens have room for five reasons, with a warning and then w
   for (columns, rows) in least_sizes + least_sizes_for_words {
     expect_usable(edit stand, columns, rows)
   }
+}
+
+test "a narrow screen has every reason, even when there are five" {
+  var stand = Stand.holding(:slack, [8, 0, 8, -10, 0, -10, -10, -10], (each(40, 56, 80), 24))
+  expect inspection.faults(stand.app.wheel()).size == 5
+  expect in_one_line(stand.press("")).contains(verdict.reasons(stand.app.wheel()))
+}
+
+test "a narrow screen still has the whole of the advice, and the key to quit" {
+  screen = Stand.new((50, 24)).press("c")
+  expect screen.contains("519.") and screen.contains("quit") and screen.contains("Simplified model")
+}
+
+test "a narrow screen keeps the wobble, the error and the tension at the gauge" {
+  screen = Stand.new((each(60, 40), 24)).press("6")
+  expect screen.contains("Wobble ↑left  ✗ 0.88 mm at L5") and screen.contains("Error 1,749")
+  expect screen.contains("100%")
+}
+
+test "a screen with no room for the traces says so, and keeps the verdict and the advice" {
+  screen = Stand.new(each((60, 14), (80, 12), (40, 12), (80, 7))).press("c")
+  expect screen.contains(" FAIL ") and screen.contains("519.")
+  expect screen.contains("Too small for the traces")
+}
+
+test "a screen of any size can be drawn, and says that the model is simplified if two words fit" (
+  columns: u8,
+  rows: u8,
+) {
+  keys = each("t", "7c", "?", "?{page_down}")
+  screen = Stand.new((Int(columns), Int(rows) / 4)).press(keys)
+  expect screen.contains("Simplified model") or columns < 16 or rows / 4 == 0
+}
+
+test "small screens say that the model is simplified, with help open or closed" {
+  size = (each(16, 17, 20, 60, 79), each(1, 2, 3, 20, 23))
+  expect Stand.new(size).press(each("", "?", "?{page_down}")).contains("Simplified model")
 }

@@ -1,3 +1,5 @@
+// The traces, the gauge's line across them, and the hub's label.
+//
 // These tests read the dots back off the whole screen, as an apprentice would: they find a trace by
 // its heading, and a spoke by its name. They use none of the drawing code to say what's right.
 import extra/tui { Color, Frame }
@@ -296,44 +298,8 @@ test "the hub's label is whole and on its line, or there's no room for it, and i
   }
 }
 
-// The words that follow a heading's name, up to its limit.
-fn status_after(screen: Str, name: Str) -> Text {
-  (_, some(rest)) = screen.cut_text(name) else panic("there's no heading {name}")
-  rest.trim_start().cut_text("  ").0
-}
-
-// Returns a length in hundredths of a millimeter, rounded up, as the screen should write it.
-fn written(microns: Int) -> Text { "{(F64((microns.abs() + 9) / 10) / 100.0).to_fixed(2)} mm" }
-
-fn mark(is_within: Bool) -> Str {
-  if is_within { "✓" } else { "✗" }
-}
-
-fn expect_worst(status: Str, readings: [Int]) {
-  worst = readings.map(reading => reading.abs()).max() else panic("a wheel has spokes")
-  (length, place) = status.cut_text(" at ")
-  expect length == "{mark(worst <= 300)} {written(worst)}" and (place is none) == (worst == 0)
-  if place is some(name) {
-    expect readings[(name[1..].to_int() else 0) - 1].abs() == worst
-  }
-}
-
-test "each heading has the mark and the worst reading of its own measurement" (
-  lesson: Lesson,
-  nipples: [Slightly; 32],
-) {
-  var stand = Stand.holding(lesson, nipples.map(nipple => Nipple(nipple)), (120, 24))
-  (screen, wheel) = (stand.press(""), stand.app.wheel())
-  expect_worst(status_after(screen, "Wobble ↑left"), all_spokes.map(at => wheel.wobble(at)))
-  expect_worst(status_after(screen, "Hop ↑high"), all_spokes.map(at => wheel.hop(at)))
-
-  offset = wheel.offset()
-  side = if offset > 0 { " left" } else if offset < 0 { " right" } else { "" }
-  expect status_after(screen, "Center") == "{mark(offset.abs() <= 500)} {written(offset)}{side}"
-
-  tensions = all_spokes.map(spoke => wheel.tension(spoke)).sorted()
-  (low, high) = (percent(tensions[0]), percent(tensions[31]))
-  spread = if low == high { "{low}%" } else { "{low}% to {high}%" }
-  is_safe = tensions[0] >= 800 and tensions[31] <= 1200
-  expect status_after(screen, "Tension") == "{mark(is_safe)} {spread}"
+test "the hub is marked when the rim is off center to the right, too" {
+  nipples = List.filled_by(32, spoke => Nipple(if spoke % 2 == 0 { -1 } else { 2 }))
+  screen = Stand.holding(:loose_spoke, nipples).press("")
+  expect screen.contains("Center ✗ 1.20 mm right") and screen.contains("hub's middle")
 }

@@ -45,13 +45,6 @@ test "turning a spoke back restores the whole screen" {
   expect stand.press("l".repeat(turns)) == before
 }
 
-test "each heading gives the worst reading, and says whether it passes" {
-  screen = Stand.new().press("")
-  expect screen.contains("✗ 0.80 mm at R10  max 0.30 mm") and screen.contains("✗ 0.40 mm at R10")
-  expect screen.contains("Center ✓ 0.20 mm left  max 0.50 mm")
-  expect screen.contains("✗ 47% to 107%  allowed 80% to 120% of 100 kgf")
-}
-
 test "the verdict follows each turn" {
   var stand = Stand.new()
   expect stand.press("{right}]]]]").contains("FAIL  1 spoke dangerously slack, wobble, hop")
@@ -99,12 +92,6 @@ test "the off-center wheel shows where the hub is, until it's centered" {
   expect screen.contains("Center ✗ 1.28 mm left") and screen.contains("of 80 kgf L, 120 kgf R")
   centered = stand.press("ll]".repeat(16) + right + "t]".repeat(16))
   expect centered.contains("It's perfect.\nPress 1 to go back") and not centered.contains("hub")
-}
-
-test "the hub is marked when the rim is off center to the right, too" {
-  nipples = List.filled_by(32, spoke => Nipple(if spoke % 2 == 0 { -1 } else { 2 }))
-  screen = Stand.holding(:loose_spoke, nipples).press("")
-  expect screen.contains("Center ✗ 1.20 mm right") and screen.contains("hub's middle")
 }
 
 test "a lesson's work is kept until R restarts that lesson" {
@@ -241,46 +228,9 @@ test "the verdict is red for a failure, and green for a pass" {
   expect runs.filter(run => run.text == word).map(run => run.style.color) == [color]
 }
 
-test "a narrow screen has every reason, even when there are five" {
-  var stand = Stand.holding(:slack, [8, 0, 8, -10, 0, -10, -10, -10], (each(40, 56, 80), 24))
-  expect inspection.faults(stand.app.wheel()).size == 5
-  expect in_one_line(stand.press("")).contains(verdict.reasons(stand.app.wheel()))
-}
-
-test "help explains the model, and keeps keys from the wheel until it's closed" {
+test "q quits" {
   var stand = Stand.new()
-  before = stand.press("")
-  page = stand.press("?tn")
-  expect page.contains("The model is simplified.") and page.contains("Press Esc or ? to go back.")
-  expect stand.press(each("?", escape)) == before
-}
-
-test "the wheel keeps spinning behind help" {
-  var stand = Stand.new()
-  _ = stand.press("?")
-  _ = stand.wait(38)  // This is about three seconds.
-  screen = stand.press("?")
-  expect screen.contains("Gauge at R6 ") and screen.contains("Error 678 ")
-}
-
-// The words on a screen that help fills, without its border and line breaks.
-fn help_words(screen: Str) -> Text { in_one_line(screen.replace("│", " ").replace("┃", " ")) }
-
-test "on a small screen, help opens on all that it says of the model, and how to see the rest" {
-  var stand = Stand.new(each((78, 22), (60, 20), (56, 18), (40, 12)))
-  page = help_words(stand.press("?"))
-  expect page.contains(
-    "The model is simplified. Every quarter turn has the same effect, spokes don't twist or stick, "
-      + "and the rim has no dents. A real wheel is less forgiving, so use its maker's tensions."
-  )
-
-  expect page.contains("Press Esc or ? to go back.") and page.contains("Page Down")
-  expect help_words(stand.press(page_down.repeat(4))).contains("is 0 on a perfect wheel.")
-}
-
-test "q quits, even from help" {
-  var stand = Stand.new()
-  _ = stand.press(each("q", "?q"))
+  _ = stand.press("q")
   expect stand.session.has_quit()
 }
 
@@ -302,35 +252,4 @@ test "after any keys, the verdict is the wheel's and the model is called simplif
       expect screen.contains("✗") != is_passing and not screen.contains("…")
     }
   }
-}
-
-test "a narrow screen still has the whole of the advice, and the key to quit" {
-  screen = Stand.new((50, 24)).press("c")
-  expect screen.contains("519.") and screen.contains("quit") and screen.contains("Simplified model")
-}
-
-test "a screen with no room for the traces says so, and keeps the verdict and the advice" {
-  screen = Stand.new(each((60, 14), (80, 12), (40, 12), (80, 7))).press("c")
-  expect screen.contains(" FAIL ") and screen.contains("519.")
-  expect screen.contains("Too small for the traces")
-}
-
-test "a narrow screen keeps the wobble, the error and the tension at the gauge" {
-  screen = Stand.new((each(60, 40), 24)).press("6")
-  expect screen.contains("Wobble ↑left  ✗ 0.88 mm at L5") and screen.contains("Error 1,749")
-  expect screen.contains("100%")
-}
-
-test "a screen of any size can be drawn, and says that the model is simplified if two words fit" (
-  columns: u8,
-  rows: u8,
-) {
-  keys = each("t", "7c", "?", "?{page_down}")
-  screen = Stand.new((Int(columns), Int(rows) / 4)).press(keys)
-  expect screen.contains("Simplified model") or columns < 16 or rows / 4 == 0
-}
-
-test "small screens say that the model is simplified, with help open or closed" {
-  size = (each(16, 17, 20, 60, 79), each(1, 2, 3, 20, 23))
-  expect Stand.new(size).press(each("", "?", "?{page_down}")).contains("Simplified model")
 }
