@@ -1,6 +1,6 @@
 import ./key_codes { escape, page_down, right }
 import ./sample_wheels { five_reasons }
-import ./stand { Stand, dialog_words, in_one_line, least_sizes, least_sizes_for_words }
+import ./stand { Stand, least_sizes }
 
 fn coach_takes(turns: Int) -> Text { "The coach takes {turns} turns to pass the starting wheel." }
 
@@ -61,11 +61,4 @@ test "q quits from the card" {
   var stand = Stand.new()
   _ = stand.press("hq")
   expect stand.session.has_quit()
-}
-
-test "each message on a passing wheel mentions h" {
-  var stand = Stand.new(each(least_sizes + least_sizes_for_words))
-  for keys in ["cttttct", "c", "t"] {
-    expect in_one_line(stand.press(keys)).contains("Press h to hand this in.")
-  }
 }

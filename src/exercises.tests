@@ -1,6 +1,6 @@
 // Working on a customer's wheel.
 import ./results
-import ./stand { Stand, dialog_words, in_one_line, least_sizes }
+import ./stand { Stand, in_one_line, least_sizes }
 
 fn Stand.with_job(job: Job, size: (Int, Int) = (80, 24)) -> Stand {
   var stand = Stand.new(size)
@@ -103,15 +103,4 @@ test "a job that's trued by hand can be perfect, and its card is then short of n
   expect stand.card()
     == "Grade: Excellent 24 turns and 0 hints. The coach takes 12 turns to pass the starting wheel."
   expect results.lines(stand.app) == ["Job 1: Excellent, turns 24, hints 0"]
-}
-
-test "results are in order of number, with lessons first" {
-  var stand = Stand.new()
-  for exercise in [Exercise.job(100), :lesson(:wobble), :job(12), :job(2), :lesson(:loose_spoke)] {
-    stand.app.open(exercise)
-    stand.app.hand_in()
-  }
-
-  expect results.lines(stand.app).map(line => line.replace(": Fail, turns 0, hints 0", ""))
-    == ["Lesson 1", "Lesson 3", "Job 2", "Job 12", "Job 100"]
 }

@@ -2,7 +2,7 @@
 import ./key_codes { escape, right, up }
 import ./lessons { Lesson }
 import ./sample_wheels { Roughly }
-import ./stand { Stand, dialog_words, in_one_line, least_sizes, name_of }
+import ./stand { Stand, in_one_line, least_sizes, name_of }
 import ./wheel { Direction, Nipple, Turn }
 
 // Presses f, and checks that it makes just this turn and stops there. Returns the screen.

@@ -1,11 +1,17 @@
-// What becomes of the coach's advice when a turn is refused.
+// A turn that's refused at the end of its thread, and what becomes of the coach's advice then.
 import ./key_codes { left, right }
 import ./lessons { Lesson }
 import ./sample_wheels { Roughly }
-import ./stand {
-  Stand, dialog_words, heading_rows, in_one_line, least_sizes, least_sizes_for_words, name_of,
-}
+import ./stand { Stand, heading_rows, in_one_line, least_sizes, least_sizes_for_words, name_of }
 import ./wheel { Nipple, Spoke }
+
+test "a nipple at the end of its thread says so, and stays there" {
+  var stand = Stand.new()
+  expect stand.press("t".repeat(9)).contains("L1 won't go any tighter")
+  expect stand.app.wheel().nipples[0] == 8 and not stand.press("l").contains("won't")
+  expect stand.press("l".repeat(18)).contains("L1 won't go any looser")
+  expect stand.app.wheel().nipples[0] == -10
+}
 
 test "advice outlasts a refused turn, and following it isn't a second hint" {
   var stand = Stand.new()

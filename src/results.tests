@@ -1,4 +1,5 @@
-// Compares the cards and the printed lines with an instructor's own tally, after any keys.
+// The printed lines. The first test compares them and the cards with an instructor's own tally.
+import ./exercises { Exercise }
 import ./key_codes { escape }
 import ./stand { Stand, dialog_words }
 import ./wheel { Wheel, all_spokes }
@@ -107,4 +108,15 @@ test "each card and printed line has the grade, turns and hints of when it was h
 
     expect lines(stand.app) == tallies.filter_map(each_tally => each_tally.line)
   }
+}
+
+test "results are in order of number, with lessons first" {
+  var stand = Stand.new()
+  for exercise in [Exercise.job(100), :lesson(:wobble), :job(12), :job(2), :lesson(:loose_spoke)] {
+    stand.app.open(exercise)
+    stand.app.hand_in()
+  }
+
+  expect lines(stand.app).map(line => line.replace(": Fail, turns 0, hints 0", ""))
+    == ["Lesson 1", "Lesson 3", "Job 2", "Job 12", "Job 100"]
 }

@@ -92,6 +92,12 @@ pub fn Stand.wait(edit self, ticks: Int) -> Text {
 pub const least_sizes: List<(Int, Int)> = [(80, 15), (56, 20), (40, 23)]
 pub const least_sizes_for_words: List<(Int, Int)> = [(80, 7), (40, 13)]
 
+// The error in the title bar.
+pub fn shown_error(screen: Str) -> Int {
+  (_, some(rest)) = screen.cut_text("Error ") else panic("there's no error on the screen")
+  rest.cut(' ').0.replace(",", "").to_int() else panic("the error isn't a number")
+}
+
 pub fn heading_rows(screen: Str) -> List<Int?> {
   ["Wobble", "Hop", "Tension", "Gauge at"].map(heading => {
     screen.lines().find_where(line => line.starts_with(heading))

@@ -1,4 +1,6 @@
+import ./key_codes { right }
 import ./lessons { Lesson }
+import ./stand { Stand }
 
 test "the rim is only called true when tension is all that's wrong" {
   expect reasons(Wheel { hub: :front, nipples: [4; 32] })
@@ -25,4 +27,22 @@ test "the words give each of a wheel's faults, and no other" (wheel: Wheel) {
   expect words.contains("hop") == all_spokes.any(at => wheel.hop(at).abs() > 300)
   expect words.contains("off center") == (wheel.offset().abs() > 500)
   expect " FAIL  {words}".size <= 80
+}
+
+test "the verdict follows each turn" {
+  var stand = Stand.new()
+  expect stand.press("{right}]]]]").contains("FAIL  1 spoke dangerously slack, wobble, hop")
+  expect stand.press("tttt").contains("FAIL  1 spoke dangerously slack, wobble\n")
+  passed = stand.press("t")
+  expect passed.contains(" PASS ") and not passed.contains("FAIL") and not passed.contains("✗")
+  expect stand.press("ttt").contains("Error 0 ")
+  expect stand.press("tttt").contains("FAIL  1 spoke overtight, wobble\n")
+}
+
+test "the verdict is red for a failure, and green for a pass" {
+  (keys, word, color) = each(("", " FAIL ", Color.red), ("cttttt", " PASS ", Color.green))
+  var stand = Stand.new()
+  _ = stand.press(keys)
+  runs = stand.frame().runs().flat_map(row => row)
+  expect runs.filter(run => run.text == word).map(run => run.style.color) == [color]
 }
