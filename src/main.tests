@@ -66,6 +66,10 @@ test "the cards are printed after SIGTERM, SIGINT, SIGHUP or SIGQUIT" {
   expect run_typing(["h"]).1 == "Lesson 1: Fail, turns 0, hints 0\n"
 }
 
+test "README.md's first wheel prints the line that it shows" {
+  expect run_typing(["c", "ttttt", "h", "q"]) == (0, "Lesson 1: Pass, turns 5, hints 1\n")
+}
+
 test "a run with no h prints nothing" { expect run_typing(["ctttttq"]) == (0, "") }
 
 test "lessons are printed before jobs, and a job that wasn't handed in isn't printed" {
